@@ -1,0 +1,21 @@
+# Notes
+
+## Open questions
+- **Is a negative station's sign on the whole number?** Here it is, so `-1+50` is -150 feet. An office
+  that reads it as -100 + 50 would be 100 feet off.
+- **Do regions need names of the surveyor's own?** Here they're R1, R2 and so on from the start of
+  the road. So adding an equation renames the regions after it, and a label that was written down
+  earlier has to be read against the equations that it was written for.
+- **Can stations count down along a road?** The spec doesn't mention it, so here they always count
+  up within a region.
+
+## Rules that must always hold
+1. **A crew is never sent to a guess.** A station that names more than one point is refused unless
+   it has a region, and the refusal lists every one of those points.
+2. **A station that isn't on the road is refused,** whether it's in a gap, beyond an end, or outside
+   the region that's written with it. So is a distance beyond an end.
+3. **A station that names just one point is accepted,** and gives that point.
+4. **A distance comes back unchanged** from its labeled station, even exactly at an equation.
+5. **The stations are the ones on the plans.** They begin at the starting station, advance a foot
+   for each foot of road, and jump only at the equations.
+6. **What's written is what's read.** A printed station reads back as itself, and nothing is rounded.
