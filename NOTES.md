@@ -19,3 +19,7 @@
 5. **The stations are the ones on the plans.** They begin at the starting station, advance a foot
    for each foot of road, and jump only at the equations.
 6. **What's written is what's read.** A printed station reads back as itself, and nothing is rounded.
+
+## Other rules
+- A station has exactly two digits of feet after its `+`. `12+5`, `1+250` and a bare `1250` are
+  refused, since each could be read in more than one way.
