@@ -23,3 +23,5 @@
 ## Other rules
 - A station has exactly two digits of feet after its `+`. `12+5`, `1+250` and a bare `1250` are
   refused, since each could be read in more than one way.
+- An equation that the road never reaches is refused. One may be at either end of the road, or at
+  the same point as another, which makes a region of no length.
