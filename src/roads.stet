@@ -2,7 +2,7 @@
 
 must not panic
 
-import ./stations { Feet, RegionNumber, Station }
+import ./stations { Feet, Label, RegionNumber, Station }
 
 // One point, which is reached as station `back` and is left as station `ahead`.
 pub data Equation { back: Station, ahead: Station }
@@ -76,4 +76,27 @@ pub fn Road.new(start: Station, length: Feet, equations: [Equation]) -> Road {
   last_feet = first.feet.checked_add(length - begins_at) else fail BadRoad.last_station_too_large
   regions.push(Region { begins_at, ends_at: length, first, last: Station { feet: last_feet } })
   Road { length, regions }
+}
+
+// A distance that's negative, or more than the road's length.
+pub data OffRoad { distance: Feet, length: Feet }
+
+pub OffRoad is Shown {
+  fn text(self) -> Text {
+    "{@distance} ft is off the road, which runs from 0.00 to {@length} ft"
+  }
+}
+
+// Returns the station at a true distance from the road's start, always with its region. Exactly at
+// an equation, that's the ahead station.
+pub fn Road.to_station(self, distance: Feet) -> Label {
+  claim fails == not 0 <= distance <= @length
+
+  if not 0 <= distance <= @length { fail OffRoad { distance, length: @length } }
+
+  index = @regions.find_last_where(region => region.begins_at <= distance)
+    else panic("the first region begins at 0")
+  region = @regions[index]
+  station = Station { feet: region.first.feet + (distance - region.begins_at) }
+  Label { station, region: index + 1 }
 }

@@ -58,3 +58,27 @@ test "numbers that are too large are refused, and don't wrap" {
   expect road_of("0+00.01", largest, "") fails :last_station_too_large
   expect road_of("-0+01", largest, "922337203685477+58.07=0+00") fails :equation_past_end(_)
 }
+
+fn label_at(road: Road, distance: Feet) -> Text { "{road.to_station(distance)}" }
+
+test "a distance becomes a station and its region" {
+  road = sample_road()
+  expect label_at(road, 0) == "10+00.00 R1"
+  expect label_at(road, 250.5) == "12+50.50 R1"
+  expect label_at(road, 2400) == "39+00.00 R2"
+  expect label_at(road, 2600) == "39+00.00 R3"
+  expect label_at(road, 4000) == "53+00.00 R3"
+}
+
+test "the point at an equation gets the ahead station" {
+  road = sample_road()
+  expect label_at(road, 999.99) == "19+99.99 R1"
+  expect label_at(road, 1000) == "25+00.00 R2"
+  expect label_at(road, 2499.99) == "39+99.99 R2"
+  expect label_at(road, 2500) == "38+00.00 R3"
+  expect label_at(road_of("1+00", 100, "1+00=5+00 5+00=7+00"), 0) == "7+00.00 R3"
+}
+
+test "a distance beyond either end is refused" {
+  expect sample_road().to_station(each(-0.01, 4000.01)) fails OffRoad { .. }
+}
