@@ -25,3 +25,6 @@
   refused, since each could be read in more than one way.
 - An equation that the road never reaches is refused. One may be at either end of the road, or at
   the same point as another, which makes a region of no length.
+- A station's points are counted over the whole road. So a station that one equation skips is
+  accepted if another region uses it, and the station of `20+00=20+00` needs no region.
+- A wrong region is refused, even if the station alone would name just one point.

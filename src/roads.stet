@@ -100,3 +100,78 @@ pub fn Road.to_station(self, distance: Feet) -> Label {
   station = Station { feet: region.first.feet + (distance - region.begins_at) }
   Label { station, region: index + 1 }
 }
+
+// One of the points that a station names, with a label that names only that point.
+pub data Candidate { label: Label, distance: Feet }
+
+// Why a label doesn't name exactly one point.
+pub type Refusal =
+  | ambiguous(station: Station, candidates: List<Candidate>)
+  | in_gap(station: Station, equation: Equation)
+  | before_start(station: Station, start: Station)
+  | past_end(station: Station, end: Station)
+  | outside_region(station: Station, number: RegionNumber, region: Region)
+  | no_such_region(number: RegionNumber, last: RegionNumber)
+
+pub Refusal is Shown {
+  fn text(self) -> Text {
+    match self {
+      :ambiguous(station, candidates) => {
+        lines = candidates.map(candidate => "\n  {candidate.label} at {candidate.distance} ft")
+        "{station} names {candidates.size} points, so it needs a region:{lines.join("")}"
+      }
+      :in_gap(station, equation) => "{station} is in the gap left by equation {equation}"
+      :before_start(station, start) => "{station} is before the road's start at {start}"
+      :past_end(station, end) => "{station} is past the road's end at {end}"
+      :outside_region(station, number, region) =>
+        "{station} isn't in R{number}, which runs from {region.first} to {region.last}"
+      :no_such_region(number, last) => "there's no R{number}: the road ends in R{last}"
+    }
+  }
+}
+
+// Returns the true distance from the road's start to the one point that a label names.
+pub fn Road.to_distance(self, label: Label) -> Feet {
+  station = label.station
+  if label.region is some(number) {
+    region = @regions.get(number - 1) else fail Refusal.no_such_region(number, @regions.size)
+    return region.distance_to(station) else fail Refusal.outside_region(station, number, region)
+  }
+
+  candidates = @candidates(station)
+  if candidates.is_empty() { fail @why_missing(station) }
+  if candidates.size > 1 { fail Refusal.ambiguous(station, candidates) }
+  candidates[0].distance
+}
+
+// Returns each point that a station names, once, in order along the road.
+pub fn Road.candidates(self, station: Station) -> List<Candidate> {
+  var found = List<Candidate>()
+  for index, region in @regions {
+    distance = region.distance_to(station) else continue
+
+    // An equation such as 20+00=20+00 puts a station in two regions, but at just one point.
+    if found.last()?.distance == distance { continue }
+    found.push(Candidate { label: Label { station, region: index + 1 }, distance })
+  }
+
+  found
+}
+
+fn Region.distance_to(self, station: Station) -> Feet? {
+  if not @first.feet <= station.feet <= @last.feet { return none }
+  @begins_at + (station.feet - @first.feet)
+}
+
+// Explains a station that's in no region. Gaps come first, because after a long jump backward a
+// gap's stations may also be above the road's last one.
+fn Road.why_missing(self, station: Station) -> Refusal {
+  for index in 1..@regions.size {
+    equation = Equation { back: @regions[index - 1].last, ahead: @regions[index].first }
+    if equation.back.feet < station.feet < equation.ahead.feet { return :in_gap(station, equation) }
+  }
+
+  start = @regions[0].first
+  if station.feet < start.feet { return :before_start(station, start) }
+  :past_end(station, @regions[@regions.size - 1].last)
+}

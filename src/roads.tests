@@ -82,3 +82,75 @@ test "the point at an equation gets the ahead station" {
 test "a distance beyond either end is refused" {
   expect sample_road().to_station(each(-0.01, 4000.01)) fails OffRoad { .. }
 }
+
+// Returns the distance, or the message that refuses it.
+fn answer(road: Road, text: Str) -> Text {
+  label = Label.read(text) else panic("{text} isn't a label")
+  distance = road.to_distance(label) catch refusal { return "{refusal}" }
+  "{distance}"
+}
+
+test "a station that names one point needs no region" {
+  road = sample_road()
+  expect answer(road, each("10+00", "10+00 R1")) == "0.00"
+  expect answer(road, "37+99.99") == "2299.99"
+  expect answer(road, "40+00.01") == "2700.01"
+  expect answer(road, "53+00") == "4000.00"
+}
+
+test "both edges of a gap name the equation's point" {
+  expect answer(sample_road(), each("20+00", "20+00 R1", "25+00", "25+00 R2")) == "1000.00"
+}
+
+test "a station in an overlap needs its region" {
+  road = sample_road()
+  expect answer(road, "39+00") == """
+    39+00.00 names 2 points, so it needs a region:
+      39+00.00 R2 at 2400.00 ft
+      39+00.00 R3 at 2600.00 ft
+    """
+  expect answer(road, "39+00 R2") == "2400.00"
+  expect answer(road, "39+00 R3") == "2600.00"
+}
+
+test "the edges of an overlap are repeated too" {
+  road = sample_road()
+  expect road.to_distance(Label { station: station(each("38+00", "40+00")) }) fails :ambiguous(_, _)
+  expect answer(road, each("40+00 R2", "38+00 R3")) == "2500.00"
+}
+
+test "an equation that changes nothing doesn't make its station ambiguous" {
+  expect answer(road_of("0+00", 300, "1+00=1+00"), each("1+00", "1+00 R1", "1+00 R2")) == "100.00"
+}
+
+test "every point is listed once, however far apart its regions are" {
+  road = road_of("0+00", 900, "1+00=1+00 2+00=9+00 10+00=0+00 2+00=0+50")
+  expect answer(road, "1+00") == """
+    1+00.00 names 3 points, so it needs a region:
+      1+00.00 R1 at 100.00 ft
+      1+00.00 R4 at 400.00 ft
+      1+00.00 R5 at 550.00 ft
+    """
+}
+
+test "a station in a gap or beyond an end is refused" {
+  road = sample_road()
+  expect answer(road, "20+00.01") == "20+00.01 is in the gap left by equation 20+00.00=25+00.00"
+  expect answer(road, "24+99.99") == "24+99.99 is in the gap left by equation 20+00.00=25+00.00"
+  expect answer(road, "9+99.99") == "9+99.99 is before the road's start at 10+00.00"
+  expect answer(road, "53+00.01") == "53+00.01 is past the road's end at 53+00.00"
+}
+
+test "a wrong region is refused, even if another region has the station" {
+  road = sample_road()
+  expect answer(road, "12+00 R2") == "12+00.00 isn't in R2, which runs from 25+00.00 to 40+00.00"
+  expect answer(road, "22+00 R1") == "22+00.00 isn't in R1, which runs from 10+00.00 to 20+00.00"
+  expect answer(road, "12+00 R4") == "there's no R4: the road ends in R3"
+}
+
+test "a later region can use stations from a gap, or from below the start" {
+  road = road_of("10+00", 3200, "20+00=25+00 30+00=5+00")
+  expect answer(road, "6+00") == "1600.00"
+  expect answer(road, "21+00") == "3100.00"
+  expect answer(road, "23+00") == "23+00.00 is in the gap left by equation 20+00.00=25+00.00"
+}
