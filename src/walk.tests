@@ -1,0 +1,125 @@
+// Compares the library with a surveyor who walks the road a hundredth of a foot at a time, and
+// drives a stake for each station. All of the model's numbers are in hundredths.
+import ./roads { Equation, Road }
+import ./stations { Feet, Label, Station }
+
+data Plan { start: Int, length: Int, equations: List<(Int, Int)> }
+data Stake { distance: Int, station: Int, region: Int }
+
+// Returns none if the walk ends without meeting every equation.
+fn walk(plan: Plan) -> List<Stake>? {
+  var stakes = List<Stake>(), station = plan.start, passed = 0
+  for distance in 0..=plan.length {
+    stakes.push(Stake { distance, station, region: passed + 1 })
+    while plan.equations.get(passed) is some((back, ahead)) and back == station {
+      station = ahead
+      passed += 1
+      stakes.push(Stake { distance, station, region: passed + 1 })
+    }
+
+    station += 1
+  }
+
+  if passed == plan.equations.size { stakes } else { none }
+}
+
+fn station_of(units: Int) -> Station { Station { feet: Feet.units(units) } }
+
+fn road_of(plan: Plan) -> Road {
+  equations = plan.equations.map(((back, ahead)) => {
+    Equation { back: station_of(back), ahead: station_of(ahead) }
+  })
+
+  Road(station_of(plan.start), Feet.units(plan.length), equations)
+}
+
+fn label_of(stake: Stake) -> Label {
+  Label { station: station_of(stake.station), region: stake.region }
+}
+
+fn expect_same_stations(road: Road, stakes: [Stake], length: Int) {
+  for distance in -1..=length + 1 {
+    feet = Feet.units(distance)
+    if stakes.last_where(stake => stake.distance == distance) is some(stake) {
+      expect road.to_station(feet) == label_of(stake)
+    } else {
+      expect road.to_station(feet) fails _
+    }
+  }
+}
+
+fn expect_same_distance(road: Road, stakes: [Stake], label: Label) {
+  var named = stakes.filter(stake => {
+    station_of(stake.station) == label.station
+      and (label.region is none or label == label_of(stake))
+  })
+
+  named.dedup_by(stake => stake.distance)
+
+  distance = road.to_distance(label) catch refusal {
+    if refusal is :ambiguous(_, candidates) {
+      expect named.size > 1
+      expect candidates.map(it => (it.label, it.distance.units))
+        == named.map(stake => (label_of(stake), stake.distance))
+    } else {
+      expect named.is_empty()
+    }
+
+    return
+  }
+
+  expect named.map(stake => stake.distance) == [distance.units]
+}
+
+// Tries every distance and every label on the road, and those just outside it.
+fn expect_same_answers(plan: Plan) {
+  stakes = walk(plan) else {
+    expect road_of(plan) fails _
+    return
+  }
+
+  road = road_of(plan)
+  expect_same_stations(road, stakes, plan.length)
+
+  staked = stakes.map(stake => stake.station).sorted()
+  for units in staked[0] - 1..=staked[staked.size - 1] + 1 {
+    station = station_of(units)
+    expect_same_distance(road, stakes, Label { station })
+    for region in 1..=plan.equations.size + 2 {
+      expect_same_distance(road, stakes, Label { station, region })
+    }
+  }
+}
+
+test "every tiny plan matches the walk, including those that aren't roads" {
+  for length in 0..=3 {
+    for first_back in -1..=2 {
+      for first_ahead in -1..=2 {
+        for second_back in -1..=2 {
+          for second_ahead in -1..=2 {
+            equations = [(first_back, first_ahead), (second_back, second_ahead)]
+            expect_same_answers(Plan { start: 0, length, equations })
+          }
+        }
+      }
+    }
+  }
+}
+
+// The ranges are small, so that regions often overlap, touch or have no length.
+type NearZero = Int where -8 <= it <= 8
+type Short = Int where 0 <= it <= 6
+data Leg { first: NearZero, length: Short }
+type Legs = List<Leg> where 1 <= it.size <= 10
+
+test "a road with many equations matches the walk" (legs: Legs) {
+  var equations = List<(Int, Int)>()
+  for i in 1..legs.size {
+    equations.push((legs[i - 1].first + legs[i - 1].length, legs[i].first))
+  }
+
+  plan = Plan { start: legs[0].first, length: legs.sum(leg => leg.length), equations }
+
+  expect walk(plan) is not none
+  expect_same_answers(plan)
+}
