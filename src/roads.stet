@@ -32,6 +32,18 @@ pub type Road { pub readonly length: Feet, pub readonly regions: List<Region> }
   claim @regions[0].begins_at == 0 and @regions[@regions.size - 1].ends_at == @length
   claim every i in 1..@regions.size { @regions[i].begins_at == @regions[i - 1].ends_at }
 
+// Whether `station` is written at `distance` in a region.
+pub spec fn Region.has(self, station: Station, distance: Feet) -> Bool {
+  @begins_at <= distance <= @ends_at and station.feet - @first.feet == distance - @begins_at
+}
+
+// Whether a label names the point at `distance`. One with no region may name several.
+pub spec fn Road.names(self, label: Label, distance: Feet) -> Bool {
+  any i in 0..@regions.size {
+    (label.region is none or label.region == i + 1) and @regions[i].has(label.station, distance)
+  }
+}
+
 // Why there's no road with some start, length and equations.
 pub type BadRoad =
   | negative_length
@@ -91,6 +103,7 @@ pub OffRoad is Shown {
 // an equation, that's the ahead station.
 pub fn Road.to_station(self, distance: Feet) -> Label {
   claim fails == not 0 <= distance <= @length
+  claim if succeeds { result.region is not none and @names(result, distance) }
 
   if not 0 <= distance <= @length { fail OffRoad { distance, length: @length } }
 
@@ -132,6 +145,21 @@ pub Refusal is Shown {
 
 // Returns the true distance from the road's start to the one point that a label names.
 pub fn Road.to_distance(self, label: Label) -> Feet {
+  // The answer is a point that the label names, and the label names no other.
+  claim if succeeds { @names(label, result) }
+  claim if succeeds {
+    every distance: Feet {
+      if @names(label, distance) { distance == result }
+    }
+  }
+
+  // A label that names some point is refused only if it names several, which are all listed.
+  claim if fails Refusal.ambiguous(_, listed) {
+    label.region is none and listed.size > 1 and listed == @candidates(label.station)
+  } else if fails {
+    every distance: Feet { not @names(label, distance) }
+  }
+
   station = label.station
   if label.region is some(number) {
     region = @regions.get(number - 1) else fail Refusal.no_such_region(number, @regions.size)
@@ -146,8 +174,36 @@ pub fn Road.to_distance(self, label: Label) -> Feet {
 
 // Returns each point that a station names, once, in order along the road.
 pub fn Road.candidates(self, station: Station) -> List<Candidate> {
+  claim every candidate in result {
+    candidate.label.station == station
+      and candidate.label.region is not none
+      and @names(candidate.label, candidate.distance)
+  }
+
+  claim every distance: Feet {
+    if @names(Label { station }, distance) { result.any(it => it.distance == distance) }
+  }
+
+  claim every i in 1..result.size { result[i - 1].distance < result[i].distance }
+
   var found = List<Candidate>()
   for index, region in @regions {
+    invariant every candidate in found {
+      candidate.label.station == station
+        and candidate.label.region is not none
+        and @names(candidate.label, candidate.distance)
+    }
+
+    invariant every i in 0..index {
+      every distance: Feet {
+        if @regions[i].has(station, distance) { found.any(it => it.distance == distance) }
+      }
+    }
+
+    invariant every i in 1..found.size { found[i - 1].distance < found[i].distance }
+    invariant found.size == 0
+      or index > 0 and found[found.size - 1].distance <= @regions[index - 1].ends_at
+
     distance = region.distance_to(station) else continue
 
     // An equation such as 20+00=20+00 puts a station in two regions, but at just one point.
@@ -174,4 +230,11 @@ fn Road.why_missing(self, station: Station) -> Refusal {
   start = @regions[0].first
   if station.feet < start.feet { return :before_start(station, start) }
   :past_end(station, @regions[@regions.size - 1].last)
+}
+
+// A distance comes back unchanged from its labeled station, even exactly at an equation.
+pub proof fn distance_comes_back(road: Road, distance: Feet) {
+  require 0 <= distance <= road.length
+
+  claim road.to_distance(road.to_station(distance)) == distance
 }
