@@ -63,13 +63,64 @@ pub BadRoad is Shown {
   }
 }
 
+// The station that the road has just after its first `count` equations.
+spec fn station_after(start: Station, equations: [Equation], count: Int) -> Station {
+  if 0 < count <= equations.size { equations[count - 1].ahead } else { start }
+}
+
+// How far it is to the last of the first `count` equations, in hundredths of a foot.
+spec fn units_through(start: Station, equations: [Equation], count: Int) -> Int {
+  if not 0 < count <= equations.size { return 0 }
+  first = station_after(start, equations, count - 1)
+  units_through(start, equations, count - 1)
+    + equations[count - 1].back.feet.units
+    - first.feet.units
+}
+
+// Whether the road reaches each equation in turn, and ends at a station that fits in Feet.
+pub spec fn is_road(start: Station, length: Feet, equations: [Equation]) -> Bool {
+  is_each_reached = every count in 1..=equations.size {
+    units_through(start, equations, count - 1)
+      <= units_through(start, equations, count)
+      <= length.units
+  }
+
+  units_left = length.units - units_through(start, equations, equations.size)
+  end = station_after(start, equations, equations.size).feet.units + units_left
+  length >= 0 and is_each_reached and end <= Int.max_value()
+}
+
+// Whether each region ends at its equation's back station, and the next begins at the ahead one.
+pub spec fn are_divided_by(regions: [Region], equations: [Equation]) -> Bool {
+  regions.size == equations.size + 1 and every i, equation in equations {
+    regions[i].last == equation.back and regions[i + 1].first == equation.ahead
+  }
+}
+
 // Takes the equations in the order that they're met along the road. They can't be sorted here,
 // because after an overlap a later equation may have a lower station.
 pub fn Road.new(start: Station, length: Feet, equations: [Equation]) -> Road {
+  claim succeeds == is_road(start, length, equations)
+  claim if succeeds { result.length == length and result.regions[0].first == start }
+  claim if succeeds { are_divided_by(result.regions, equations) }
+
   if length < 0 { fail BadRoad.negative_length }
 
   var regions = List<Region>(), begins_at = Feet(0), first = start
   for index, equation in equations {
+    invariant first == station_after(start, equations, index)
+    invariant begins_at.units == units_through(start, equations, index)
+    invariant every count in 1..=index {
+      units_through(start, equations, count - 1)
+        <= units_through(start, equations, count)
+        <= length.units
+    }
+
+    invariant regions.size == index
+    invariant every i, region in regions {
+      region.first == station_after(start, equations, i) and region.last == equations[i].back
+    }
+
     if equation.back.feet < first.feet {
       fail BadRoad.equation_too_early(equation, index + 1, first)
     }
