@@ -75,3 +75,54 @@ pub Label is FromText {
     Label { station, region: try RegionNumber.of(try digits.parse_digits(10)) }
   }
 }
+
+proof fn plus_reads_back(text: Str, feet: Int, hundredths: Int) {
+  require 0 <= feet < 100, 0 <= hundredths < 100
+  require text == zero_padded(feet, 2) + "." + zero_padded(hundredths, 2)
+
+  claim read_plus(text) == feet * 100 + hundredths
+
+  number_reads_back(feet, 2)
+  number_reads_back(hundredths, 2)
+  prove decimal(feet).size <= 2 and decimal(hundredths).size <= 2
+  cut_join(zero_padded(feet, 2), '.', zero_padded(hundredths, 2))
+}
+
+// A printed station reads back as itself.
+pub proof fn station_reads_back(station: Station) {
+  claim Station.read("{station}") == station
+
+  hundreds = (station.feet.units / 10_000).abs()
+  plus = (station.feet.units % 10_000).abs()
+  after = zero_padded(plus / 100, 2) + "." + zero_padded(plus % 100, 2)
+  number_reads_back(hundreds, 0)
+  number_reads_back(plus / 100, 2)
+  number_reads_back(plus % 100, 2)
+  prove "{station}" == (if station.feet < 0 { "-" } else { "" }) + decimal(hundreds) + "+" + after
+  cut_join(decimal(hundreds), '+', after)
+  plus_reads_back(after, plus / 100, plus % 100)
+}
+
+proof fn station_has_no_region(station: Station) {
+  claim not "{station}".has('R')
+
+  plus = (station.feet.units % 10_000).abs()
+  number_reads_back((station.feet.units / 10_000).abs(), 0)
+  number_reads_back(plus / 100, 2)
+  number_reads_back(plus % 100, 2)
+}
+
+// A printed label reads back as itself.
+pub proof fn label_reads_back(label: Label) {
+  claim Label.read("{label}") == label
+
+  station = "{label.station}"
+  station_reads_back(label.station)
+  station_has_no_region(label.station)
+  cut_join(station, 'R', [])
+  if label.region is some(region) {
+    number_reads_back(region, 0)
+    prove "{label}" == station + " " + ['R'] + decimal(region)
+    cut_join(station + " ", 'R', decimal(region))
+  }
+}
