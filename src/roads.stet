@@ -156,6 +156,11 @@ pub fn Road.to_station(self, distance: Feet) -> Label {
   claim fails == not 0 <= distance <= @length
   claim if succeeds { result.region is not none and @names(result, distance) }
 
+  // It never gives the back station of an equation.
+  claim if succeeds and result.region is some(number) and number < @regions.size {
+    distance < @regions[number - 1].ends_at
+  }
+
   if not 0 <= distance <= @length { fail OffRoad { distance, length: @length } }
 
   index = @regions.find_last_where(region => region.begins_at <= distance)
@@ -273,7 +278,14 @@ fn Region.distance_to(self, station: Station) -> Feet? {
 // Explains a station that's in no region. Gaps come first, because after a long jump backward a
 // gap's stations may also be above the road's last one.
 fn Road.why_missing(self, station: Station) -> Refusal {
+  proved require @regions.all(region => region.distance_to(station) is none)
+
+  // A station that is in no gap, and isn't before the start, really is past the end.
+  claim if result is :past_end(_, end) { station.feet > end.feet }
+
   for index in 1..@regions.size {
+    invariant station.feet < @regions[0].first.feet or station.feet > @regions[index - 1].last.feet
+
     equation = Equation { back: @regions[index - 1].last, ahead: @regions[index].first }
     if equation.back.feet < station.feet < equation.ahead.feet { return :in_gap(station, equation) }
   }
@@ -288,4 +300,15 @@ pub proof fn distance_comes_back(road: Road, distance: Feet) {
   require 0 <= distance <= road.length
 
   claim road.to_distance(road.to_station(distance)) == distance
+}
+
+// It also comes back if its label is written down and read again.
+pub proof fn written_distance_comes_back(road: Road, distance: Feet) {
+  require 0 <= distance <= road.length
+
+  claim Label.read("{road.to_station(distance)}") is some(label)
+    and road.to_distance(label) == distance
+
+  stations.label_reads_back(road.to_station(distance))
+  distance_comes_back(road, distance)
 }
