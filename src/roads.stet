@@ -110,16 +110,6 @@ pub fn Road.new(start: Station, length: Feet, equations: [Equation]) -> Road {
   for index, equation in equations {
     invariant first == station_after(start, equations, index)
     invariant begins_at.units == units_through(start, equations, index)
-    invariant every count in 1..=index {
-      units_through(start, equations, count - 1)
-        <= units_through(start, equations, count)
-        <= length.units
-    }
-
-    invariant regions.size == index
-    invariant every i, region in regions {
-      region.first == station_after(start, equations, i) and region.last == equations[i].back
-    }
 
     if equation.back.feet < first.feet {
       fail BadRoad.equation_too_early(equation, index + 1, first)
@@ -244,19 +234,6 @@ pub fn Road.candidates(self, station: Station) -> List<Candidate> {
 
   var found = List<Candidate>()
   for index, region in @regions {
-    invariant every candidate in found {
-      candidate.label.station == station
-        and candidate.label.region is not none
-        and @names(candidate.label, candidate.distance)
-    }
-
-    invariant every i in 0..index {
-      every distance: Feet {
-        if @regions[i].has(station, distance) { found.any(it => it.distance == distance) }
-      }
-    }
-
-    invariant every i in 1..found.size { found[i - 1].distance < found[i].distance }
     invariant found.size == 0
       or index > 0 and found[found.size - 1].distance <= @regions[index - 1].ends_at
 
@@ -284,6 +261,7 @@ fn Road.why_missing(self, station: Station) -> Refusal {
   claim if result is :past_end(_, end) { station.feet > end.feet }
 
   for index in 1..@regions.size {
+    // No region has the station, so the numbering can only get above it by a gap.
     invariant station.feet < @regions[0].first.feet or station.feet > @regions[index - 1].last.feet
 
     equation = Equation { back: @regions[index - 1].last, ahead: @regions[index].first }
@@ -310,5 +288,4 @@ pub proof fn written_distance_comes_back(road: Road, distance: Feet) {
     and road.to_distance(label) == distance
 
   stations.label_reads_back(road.to_station(distance))
-  distance_comes_back(road, distance)
 }

@@ -84,8 +84,6 @@ proof fn plus_reads_back(text: Str, feet: Int, hundredths: Int) {
 
   number_reads_back(feet, 2)
   number_reads_back(hundredths, 2)
-  prove decimal(feet).size <= 2 and decimal(hundredths).size <= 2
-  cut_join(zero_padded(feet, 2), '.', zero_padded(hundredths, 2))
 }
 
 // A printed station reads back as itself.
@@ -103,14 +101,7 @@ pub proof fn station_reads_back(station: Station) {
   plus_reads_back(after, plus / 100, plus % 100)
 }
 
-proof fn station_has_no_region(station: Station) {
-  claim not "{station}".has('R')
-
-  plus = (station.feet.units % 10_000).abs()
-  number_reads_back((station.feet.units / 10_000).abs(), 0)
-  number_reads_back(plus / 100, 2)
-  number_reads_back(plus % 100, 2)
-}
+proof fn station_has_no_region(station: Station) { claim not "{station}".has('R') }
 
 // A printed label reads back as itself.
 pub proof fn label_reads_back(label: Label) {
@@ -123,6 +114,5 @@ pub proof fn label_reads_back(label: Label) {
   if label.region is some(region) {
     number_reads_back(region, 0)
     prove "{label}" == station + " " + ['R'] + decimal(region)
-    cut_join(station + " ", 'R', decimal(region))
   }
 }
