@@ -2,6 +2,8 @@
 
 must not panic
 
+part lemmas/stations
+
 // A length, exact to a hundredth of a foot.
 pub type Feet = Decimal(2)
 
@@ -14,6 +16,41 @@ pub type RegionNumber = Int where it >= 1
 
 // A station as it's written, with or without the region that it's in.
 pub data Label { station: Station, region: RegionNumber? = none }
+
+// The pieces of a written station. Those of -12+50.25 are a minus sign, "12", "50" and "25".
+// Reading and printing are both held to this, so it mustn't share any code or constant with them.
+pub spec data Spelling { is_negative: Bool, hundreds: [u8], feet: [u8], decimals: [u8] }
+
+pub spec fn are_digits(text: [u8]) -> Bool {
+  every byte in text { '0' <= byte <= '9' }
+}
+
+pub spec fn Spelling.is_valid(self) -> Bool {
+  are_all_digits = are_digits(@hundreds) and are_digits(@feet) and are_digits(@decimals)
+  are_all_digits and @hundreds.size > 0 and @feet.size == 2
+}
+
+pub spec fn Spelling.written(self) -> [u8] {
+  sign: [u8] = if @is_negative { "-" } else { "" }
+  fraction: [u8] = if @decimals.size > 0 { "." + @decimals } else { "" }
+  sign + @hundreds + "+" + @feet + fraction
+}
+
+// Whether it's worth exactly `amount`. This counts in its last decimal place and never divides, so
+// a spelling that's finer than a hundredth isn't worth any amount.
+pub spec fn Spelling.is_worth(self, amount: Feet) -> Bool {
+  places_per_foot = Int(10).power(@decimals.size)
+  whole_feet = value_of_digits(@hundreds, 10) * 100 + value_of_digits(@feet, 10)
+  places = whole_feet * places_per_foot + value_of_digits(@decimals, 10)
+  amount.units * places_per_foot == 100 * (if @is_negative { -places } else { places })
+}
+
+// Whether `text` is one of the ways to write `station`.
+pub spec fn spells_station(text: [u8], station: Station) -> Bool {
+  any spelling: Spelling {
+    spelling.is_valid() and spelling.written() == text and spelling.is_worth(station.feet)
+  }
+}
 
 // The part before the + counts hundreds of feet, and Feet counts hundredths.
 const units_per_hundred_feet = 10_000
@@ -76,14 +113,18 @@ pub Label is FromText {
   }
 }
 
-proof fn plus_reads_back(text: Str, feet: Int, hundredths: Int) {
-  require 0 <= feet < 100, 0 <= hundredths < 100
-  require text == zero_padded(feet, 2) + "." + zero_padded(hundredths, 2)
+// A text is read as the station that it spells, and is refused if it spells none.
+pub proof fn station_is_read_as_spelled(text: Str, station: Station) {
+  claim (Station.read(text) == station) == spells_station(text, station)
 
-  claim read_plus(text) == feet * 100 + hundredths
-
-  number_reads_back(feet, 2)
-  number_reads_back(hundredths, 2)
+  if Station.read(text) == station { read_station_is_spelled(text, station) }
+  prove every spelling: Spelling {
+    if spelling.is_valid() and spelling.written() == text and spelling.is_worth(station.feet) {
+      Station.read(text) == station
+    }
+  } by {
+    spelling_is_read(text, spelling, station)
+  }
 }
 
 // A printed station reads back as itself.
@@ -101,7 +142,13 @@ pub proof fn station_reads_back(station: Station) {
   plus_reads_back(after, plus / 100, plus % 100)
 }
 
-proof fn station_has_no_region(station: Station) { claim not "{station}".has('R') }
+// A printed station is worth exactly the station, to anyone who reads it by the notation.
+pub proof fn station_is_printed_as_spelled(station: Station) {
+  claim spells_station("{station}", station)
+
+  station_reads_back(station)
+  station_is_read_as_spelled("{station}", station)
+}
 
 // A printed label reads back as itself.
 pub proof fn label_reads_back(label: Label) {

@@ -42,6 +42,34 @@ test "the largest stations are read, and larger ones are refused" {
   expect feet_of("99999999999999999999999+00") is none
 }
 
+// A station is a number of feet with a + before its last two whole digits. So std's reader of
+// decimals, which knows nothing of stations, says what one is worth and when it's too fine.
+type Digit = Int where 0 <= it <= 9
+type Hundreds = List<Digit> where 1 <= it.size <= 18
+
+data Written {
+  is_negative: Bool,
+  hundreds: Hundreds,
+  tens: Digit,
+  ones: Digit,
+  decimals: List<Digit>,
+}
+
+fn digit_text(digits: [Digit]) -> Text { digits.map(digit => "{digit}").join("") }
+
+test "a station is worth the number that's left without its +" (written: Written) {
+  before = (if written.is_negative { "-" } else { "" }) + digit_text(written.hundreds)
+  for places in 0..=written.decimals.size {
+    fraction = if places > 0 { ".{digit_text(written.decimals[..places])}" } else { "" }
+    after = "{written.tens}{written.ones}{fraction}"
+    expect feet_of("{before}+{after}") == Feet.read(before + after)
+  }
+}
+
+test "a station prints as its number of feet, with a +" (station: Station) {
+  expect Feet.read("{station}".replace("+", "")) == station.feet
+}
+
 test "a label may have a region, with or without a space" {
   station = Station { feet: 1250 }
   expect Label.read("12+50") == Label { station }
