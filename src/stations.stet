@@ -52,6 +52,26 @@ pub spec fn spells_station(text: [u8], station: Station) -> Bool {
   }
 }
 
+// The pieces of a written label that has a region. Those of 12+50 R2 are "12+50", a space and "2".
+pub spec data LabelSpelling { station: [u8], has_space: Bool, region: [u8] }
+
+pub spec fn LabelSpelling.written(self) -> [u8] {
+  if @has_space { @station + " R" + @region } else { @station + "R" + @region }
+}
+
+pub spec fn LabelSpelling.means(self, label: Label) -> Bool {
+  spells_station(@station, label.station)
+    and are_digits(@region)
+    and label.region is some(number)
+    and number == value_of_digits(@region, 10)
+}
+
+// Whether `text` is one of the ways to write `label`.
+pub spec fn spells_label(text: [u8], label: Label) -> Bool {
+  if label.region is none { return spells_station(text, label.station) }
+  any spelling: LabelSpelling { spelling.written() == text and spelling.means(label) }
+}
+
 // The part before the + counts hundreds of feet, and Feet counts hundredths.
 const units_per_hundred_feet = 10_000
 
@@ -150,6 +170,13 @@ pub proof fn station_is_printed_as_spelled(station: Station) {
   station_is_read_as_spelled("{station}", station)
 }
 
+// A station is written with nothing that could be taken for a separator.
+pub proof fn spelled_station_is_plain(text: [u8], station: Station) {
+  require spells_station(text, station)
+
+  claim text.size > 0 and every byte in text { byte is '0'..='9' | '-' | '+' | '.' }
+}
+
 // A printed label reads back as itself.
 pub proof fn label_reads_back(label: Label) {
   claim Label.read("{label}") == label
@@ -162,4 +189,31 @@ pub proof fn label_reads_back(label: Label) {
     number_reads_back(region, 0)
     prove "{label}" == station + " " + ['R'] + decimal(region)
   }
+}
+
+// A text is read as the label that it spells, and is refused if it spells none. So a region is
+// never dropped, added or taken for another.
+pub proof fn label_is_read_as_spelled(text: Str, label: Label) {
+  claim (Label.read(text) == label) == spells_label(text, label)
+
+  if Label.read(text) == label { read_label_is_spelled(text, label) }
+  if label.region is none and spells_label(text, label) {
+    station_is_read_as_spelled(text, label.station)
+    spelled_station_is_plain(text, label.station)
+    cut_join(text, 'R', [])
+  }
+
+  prove every spelling: LabelSpelling {
+    if spelling.written() == text and spelling.means(label) { Label.read(text) == label }
+  } by {
+    label_spelling_is_read(text, spelling, label)
+  }
+}
+
+// A printed label has just the label's station and region.
+pub proof fn label_is_printed_as_spelled(label: Label) {
+  claim spells_label("{label}", label)
+
+  label_reads_back(label)
+  label_is_read_as_spelled("{label}", label)
 }

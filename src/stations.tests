@@ -77,6 +77,11 @@ test "a label may have a region, with or without a space" {
   expect "{Label { station, region: 2 }}" == "12+50.00 R2"
 }
 
+test "a region keeps the number that's written" (station: Station, region: RegionNumber) {
+  expect Label.read("{station}{each(" R", "R", " R0")}{region}") == Label { station, region }
+  expect "{Label { station, region }}" == "{station} R{region}"
+}
+
 test "a region that can't be read isn't ignored" {
   expect Label.read(each("12+50 R", "12+50 R0", "12+50 R-1", "12+50 2", "12+50 R1 R2", "R1"))
     is none

@@ -112,3 +112,35 @@ proof fn plus_reads_back(text: Str, feet: Int, hundredths: Int) {
 }
 
 proof fn station_has_no_region(station: Station) { claim not "{station}".has('R') }
+
+proof fn read_label_is_spelled(text: Str, label: Label) {
+  require Label.read(text) == label
+
+  claim spells_label(text, label)
+
+  (before, after) = text.cut('R')
+  cut_is(text, 'R')
+  if after is some(region) {
+    station = before.strip_suffix(" ") else before
+    spelling = LabelSpelling { station, has_space: before.ends_with(" "), region }
+    station_is_read_as_spelled(station, label.station)
+    prove spelling.written() == text
+    prove spelling.means(label)
+  } else {
+    station_is_read_as_spelled(text, label.station)
+  }
+}
+
+proof fn label_spelling_is_read(text: Str, spelling: LabelSpelling, label: Label) {
+  require spelling.written() == text, spelling.means(label)
+
+  claim Label.read(text) == label
+
+  before = if spelling.has_space { spelling.station + " " } else { spelling.station }
+  spelled_station_is_plain(spelling.station, label.station)
+  prove text == before + ['R'] + spelling.region
+  cut_join(before, 'R', spelling.region)
+  prove (before.strip_suffix(" ") else before) == spelling.station
+  utf8_ascii(spelling.station)
+  station_is_read_as_spelled(spelling.station, label.station)
+}
