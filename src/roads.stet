@@ -2,7 +2,9 @@
 
 must not panic
 
-import ./stations { Feet, Label, RegionNumber, Station }
+part lemmas/roads
+
+import ./stations { Feet, Label, RegionNumber, Station, spells_station }
 
 // One point, which is reached as station `back` and is left as station `ahead`.
 pub data Equation { back: Station, ahead: Station }
@@ -18,6 +20,48 @@ pub Equation is FromText {
     (back, ahead) = text.cut('=')
     Equation { back: try Station.read(back.trim()), ahead: try Station.read((try ahead).trim()) }
   }
+}
+
+// Whether `text` has the back station on the left of its =, and the ahead one on the right.
+pub spec fn spells_equation(text: [u8], equation: Equation) -> Bool {
+  any at in 0..text.size {
+    text[at] == '='
+      and spells_station(text[..at].trim(), equation.back)
+      and spells_station(text[at + 1..].trim(), equation.ahead)
+  }
+}
+
+// A text is read as the equation that it spells, and is refused if it spells none.
+pub proof fn equation_is_read_as_spelled(text: Str, equation: Equation) {
+  claim (Equation.read(text) == equation) == spells_equation(text, equation)
+
+  if text.find('=') is some(at) {
+    stations.station_is_read_as_spelled(text[..at].trim(), equation.back)
+    stations.station_is_read_as_spelled(text[at + 1..].trim(), equation.ahead)
+  }
+
+  prove every at in 0..text.size {
+    if spells_station(text.bytes[..at].trim(), equation.back) { not text.bytes[..at].has('=') }
+  } by {
+    side_has_no_equals_sign(text.bytes[..at], equation.back)
+  }
+}
+
+// A printed equation has its back station on the left, and reads back as itself.
+pub proof fn equation_is_printed_as_spelled(equation: Equation) {
+  claim spells_equation("{equation}", equation)
+  claim Equation.read("{equation}") == equation
+
+  back = "{equation.back}"
+  ahead = "{equation.ahead}"
+  stations.station_is_printed_as_spelled(equation.back)
+  stations.station_is_printed_as_spelled(equation.ahead)
+  station_is_trimmed(back, equation.back)
+  station_is_trimmed(ahead, equation.ahead)
+  prove "{equation}".bytes[back.size] == '='
+  prove "{equation}".bytes[..back.size] == back
+  prove "{equation}".bytes[back.size + 1..] == ahead
+  equation_is_read_as_spelled("{equation}", equation)
 }
 
 // A stretch of road with no equation inside it. It includes both of its ends, so the point at an

@@ -18,6 +18,11 @@ test "an equation is written as its back and ahead stations" {
   expect Equation.read(each("20+00", "20+00=", "=25+00", "1+00=2+00=3+00", "2000=2500")) is none
 }
 
+test "the back station is on the left" (back: Station, ahead: Station) {
+  expect Equation.read("{back}{each("=", " = ", "\t=")}{ahead}") == Equation { back, ahead }
+  expect "{Equation { back, ahead }}" == "{back}={ahead}"
+}
+
 test "a printed equation reads back as itself" (equation: Equation) {
   expect Equation.read("{equation}") == equation
 }
