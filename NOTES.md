@@ -28,3 +28,5 @@
 - A station's points are counted over the whole road. So a station that one equation skips is
   accepted if another region uses it, and the station of `20+00=20+00` needs no region.
 - A wrong region is refused, even if the station alone would name just one point.
+- After a jump backward, a refused station may be in several gaps, or beyond an end as well. The
+  refusal names the first such gap along the road, or else the start, or else the end.

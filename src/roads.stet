@@ -188,6 +188,7 @@ pub OffRoad is Shown {
 // an equation, that's the ahead station.
 pub fn Road.to_station(self, distance: Feet) -> Label {
   claim fails == not 0 <= distance <= @length
+  claim if fails OffRoad(off_road) { off_road == OffRoad { distance, length: @length } }
   claim if succeeds { result.region is not none and @names(result, distance) }
 
   // It never gives the back station of an equation.
@@ -233,6 +234,42 @@ pub Refusal is Shown {
   }
 }
 
+// Whether the equation that begins `regions[index]` jumps forward over a station.
+pub spec fn Road.skips(self, index: Int, station: Station) -> Bool {
+  0 < index < @regions.size
+    and @regions[index - 1].last.feet < station.feet < @regions[index].first.feet
+}
+
+// Whether a refusal is true of a label on this road, in each detail that it gives. If several
+// reasons are true, it has to be the first gap along the road, or else the start, or else the end.
+pub spec fn Road.is_reason(self, label: Label, refusal: Refusal) -> Bool {
+  is_in_no_gap = every i in 1..@regions.size { not @skips(i, label.station) }
+
+  match refusal {
+    :ambiguous(station, listed) =>
+      label == Label { station } and listed.size > 1 and listed == @candidates(station)
+    :in_gap(station, equation) => label == Label { station } and any i in 1..@regions.size {
+      equation == Equation { back: @regions[i - 1].last, ahead: @regions[i].first }
+        and @skips(i, station)
+        and every earlier in 1..i { not @skips(earlier, station) }
+    }
+    :before_start(station, start) => label == Label { station }
+      and start == @regions[0].first
+      and station.feet < start.feet
+      and is_in_no_gap
+    :past_end(station, end) => label == Label { station }
+      and end == @regions[@regions.size - 1].last
+      and station.feet > end.feet
+      and station.feet >= @regions[0].first.feet
+      and is_in_no_gap
+    :outside_region(station, number, region) => label == Label { station, region: number }
+      and @regions.get(number - 1) == region
+      and not region.first.feet <= station.feet <= region.last.feet
+    :no_such_region(number, last) =>
+      label.region == number and last == @regions.size and number > last
+  }
+}
+
 // Returns the true distance from the road's start to the one point that a label names.
 pub fn Road.to_distance(self, label: Label) -> Feet {
   // The answer is a point that the label names, and the label names no other.
@@ -249,6 +286,9 @@ pub fn Road.to_distance(self, label: Label) -> Feet {
   } else if fails {
     every distance: Feet { not @names(label, distance) }
   }
+
+  // The reason that it gives is the true one.
+  claim if fails Refusal(refusal) { @is_reason(label, refusal) }
 
   station = label.station
   if label.region is some(number) {
@@ -301,8 +341,7 @@ fn Region.distance_to(self, station: Station) -> Feet? {
 fn Road.why_missing(self, station: Station) -> Refusal {
   proved require @regions.all(region => region.distance_to(station) is none)
 
-  // A station that is in no gap, and isn't before the start, really is past the end.
-  claim if result is :past_end(_, end) { station.feet > end.feet }
+  claim @is_reason(Label { station }, result)
 
   for index in 1..@regions.size {
     // No region has the station, so the numbering can only get above it by a gap.

@@ -159,3 +159,21 @@ test "a later region can use stations from a gap, or from below the start" {
   expect answer(road, "21+00") == "3100.00"
   expect answer(road, "23+00") == "23+00.00 is in the gap left by equation 20+00.00=25+00.00"
 }
+
+test "a refusal names the station's own gap, on a road that has several" {
+  road = road_of("0+00", 400, "1+00=2+00 3+00=4+00 5+00=6+00")
+  expect answer(road, "1+50") == "1+50.00 is in the gap left by equation 1+00.00=2+00.00"
+  expect answer(road, "3+50") == "3+50.00 is in the gap left by equation 3+00.00=4+00.00"
+  expect answer(road, "5+50") == "5+50.00 is in the gap left by equation 5+00.00=6+00.00"
+}
+
+test "of several true reasons, the first gap is given, and then the start" {
+  two_gaps = road_of("0+00", 400, "1+00=5+00 6+00=1+00 2+00=4+00")
+  expect answer(two_gaps, "3+00") == "3+00.00 is in the gap left by equation 1+00.00=5+00.00"
+
+  // This road ends at 4+00, below its start. So 4+00.01 is beyond both ends, and 2+00 is both
+  // before the start and in a gap.
+  backward = road_of("10+00", 300, "11+00=0+00 1+00=3+00")
+  expect answer(backward, "4+00.01") == "4+00.01 is before the road's start at 10+00.00"
+  expect answer(backward, "2+00") == "2+00.00 is in the gap left by equation 1+00.00=3+00.00"
+}

@@ -1,6 +1,6 @@
 // Compares the library with a surveyor who walks the road a hundredth of a foot at a time, and
 // drives a stake for each station. All of the model's numbers are in hundredths.
-import ./roads { Equation, Road }
+import ./roads { Equation, OffRoad, Road }
 import ./stations { Feet, Label, Station }
 
 data Plan { start: Int, length: Int, equations: List<(Int, Int)> }
@@ -43,8 +43,38 @@ fn expect_same_stations(road: Road, stakes: [Stake], length: Int) {
     if stakes.last_where(stake => stake.distance == distance) is some(stake) {
       expect road.to_station(feet) == label_of(stake)
     } else {
-      expect road.to_station(feet) fails _
+      expect road.to_station(feet) fails OffRoad(off_road)
+        and off_road == OffRoad { distance: feet, length: Feet.units(length) }
     }
+  }
+}
+
+// What the surveyor says of a label that's on no stake.
+fn excuse(stakes: [Stake], label: Label) -> Text {
+  station = label.station
+  (start, end) = (stakes[0], stakes[stakes.size - 1])
+
+  if label.region is some(region) {
+    inside = stakes.filter(stake => stake.region == region).map(stake => station_of(stake.station))
+    if inside.is_empty() {
+      return "there's no R{region}: the road ends in R{end.region}"
+    }
+
+    return "{station} isn't in R{region}, which runs from {inside[0]} to {inside[inside.size - 1]}"
+  }
+
+  units = station.feet.units
+  for i in 1..stakes.size {
+    (back, ahead) = (stakes[i - 1].station, stakes[i].station)
+    if back < units < ahead {
+      return "{station} is in the gap left by equation {station_of(back)}={station_of(ahead)}"
+    }
+  }
+
+  if units < start.station {
+    "{station} is before the road's start at {station_of(start.station)}"
+  } else {
+    "{station} is past the road's end at {station_of(end.station)}"
   }
 }
 
@@ -63,6 +93,7 @@ fn expect_same_distance(road: Road, stakes: [Stake], label: Label) {
         == named.map(stake => (label_of(stake), stake.distance))
     } else {
       expect named.is_empty()
+      expect "{refusal}" == excuse(stakes, label)
     }
 
     return
