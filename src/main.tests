@@ -67,6 +67,8 @@ test "a road that can't exist exits with 2" with scenarios {
     expect ask("-e 60+00=0+00 regions")
       == failed(2, "equation 60+00.00=0+00.00 is never reached: the road ends first")
     expect run_command("-s 0+00 -l -5 regions") == failed(2, "a road's length can't be negative")
+    expect run_command("-s 922337203685477+58.07 -l 0.01 regions")
+      == failed(2, "the station at the road's end is too large to hold")
   })
 }
 

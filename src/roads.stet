@@ -121,17 +121,49 @@ spec fn units_through(start: Station, equations: [Equation], count: Int) -> Int 
     - first.feet.units
 }
 
-// Whether the road reaches each equation in turn, and ends at a station that fits in Feet.
-pub spec fn is_road(start: Station, length: Feet, equations: [Equation]) -> Bool {
-  is_each_reached = every count in 1..=equations.size {
-    units_through(start, equations, count - 1)
-      <= units_through(start, equations, count)
+// Whether a road of some length reaches each of its first `count` equations in turn.
+spec fn are_reached(start: Station, length: Feet, equations: [Equation], count: Int) -> Bool {
+  length >= 0 and every passed in 1..=count {
+    units_through(start, equations, passed - 1)
+      <= units_through(start, equations, passed)
       <= length.units
   }
+}
 
+// Whether the road reaches each equation in turn, and ends at a station that fits in Feet.
+pub spec fn is_road(start: Station, length: Feet, equations: [Equation]) -> Bool {
   units_left = length.units - units_through(start, equations, equations.size)
   end = station_after(start, equations, equations.size).feet.units + units_left
-  length >= 0 and is_each_reached and end <= Int.max_value()
+  are_reached(start, length, equations, equations.size) and end <= Int.max_value()
+}
+
+// Whether a reason is true of a start, length and equations. It can only blame the first equation
+// that the road doesn't reach.
+pub spec fn is_bad_road_reason(
+  start: Station,
+  length: Feet,
+  equations: [Equation],
+  reason: BadRoad,
+) -> Bool {
+  match reason {
+    :negative_length => length < 0
+    :equation_too_early(equation, region, first) => are_reached(
+      start,
+      length,
+      equations,
+      region - 1,
+    )
+      and equations.get(region - 1) == equation
+      and first == station_after(start, equations, region - 1)
+      and equation.back.feet < first.feet
+    :equation_past_end(equation) => any i in 0..equations.size {
+      are_reached(start, length, equations, i)
+        and equations[i] == equation
+        and units_through(start, equations, i + 1) > length.units
+    }
+    :last_station_too_large => are_reached(start, length, equations, equations.size)
+      and not is_road(start, length, equations)
+  }
 }
 
 // Whether each region ends at its equation's back station, and the next begins at the ahead one.
@@ -147,6 +179,7 @@ pub fn Road.new(start: Station, length: Feet, equations: [Equation]) -> Road {
   claim succeeds == is_road(start, length, equations)
   claim if succeeds { result.length == length and result.regions[0].first == start }
   claim if succeeds { are_divided_by(result.regions, equations) }
+  claim if fails BadRoad(reason) { is_bad_road_reason(start, length, equations, reason) }
 
   if length < 0 { fail BadRoad.negative_length }
 

@@ -1,13 +1,12 @@
 // Compares the library with a surveyor who walks the road a hundredth of a foot at a time, and
 // drives a stake for each station. All of the model's numbers are in hundredths.
-import ./roads { Equation, OffRoad, Road }
+import ./roads { BadRoad, Equation, OffRoad, Road }
 import ./stations { Feet, Label, Station }
 
 data Plan { start: Int, length: Int, equations: List<(Int, Int)> }
 data Stake { distance: Int, station: Int, region: Int }
 
-// Returns none if the walk ends without meeting every equation.
-fn walk(plan: Plan) -> List<Stake>? {
+fn walk(plan: Plan) -> List<Stake> {
   var stakes = List<Stake>(), station = plan.start, passed = 0
   for distance in 0..=plan.length {
     stakes.push(Stake { distance, station, region: passed + 1 })
@@ -20,7 +19,20 @@ fn walk(plan: Plan) -> List<Stake>? {
     station += 1
   }
 
-  if passed == plan.equations.size { stakes } else { none }
+  stakes
+}
+
+// What the surveyor says if the walk ends without meeting every equation.
+fn complaint(plan: Plan, stakes: [Stake]) -> Text? {
+  region = stakes[stakes.size - 1].region
+  (back, ahead) = try plan.equations.get(region - 1)
+  first = stakes.filter(stake => stake.region == region)[0].station
+  unmet = "equation {station_of(back)}={station_of(ahead)} is never reached"
+  if back < first {
+    "{unmet}: it has to end R{region}, which begins at {station_of(first)}"
+  } else {
+    "{unmet}: the road ends first"
+  }
 }
 
 fn station_of(units: Int) -> Station { Station { feet: Feet.units(units) } }
@@ -104,8 +116,9 @@ fn expect_same_distance(road: Road, stakes: [Stake], label: Label) {
 
 // Tries every distance and every label on the road, and those just outside it.
 fn expect_same_answers(plan: Plan) {
-  stakes = walk(plan) else {
-    expect road_of(plan) fails _
+  stakes = walk(plan)
+  if complaint(plan, stakes) is some(message) {
+    expect road_of(plan) fails BadRoad(reason) and "{reason}" == message
     return
   }
 
@@ -151,6 +164,6 @@ test "a road with many equations matches the walk" (legs: Legs) {
 
   plan = Plan { start: legs[0].first, length: legs.sum(leg => leg.length), equations }
 
-  expect walk(plan) is not none
+  expect complaint(plan, walk(plan)) is none
   expect_same_answers(plan)
 }
