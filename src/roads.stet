@@ -253,10 +253,7 @@ pub type Refusal =
 pub Refusal is Shown {
   fn text(self) -> Text {
     match self {
-      :ambiguous(station, candidates) => {
-        lines = candidates.map(candidate => "\n  {candidate.label} at {candidate.distance} ft")
-        "{station} names {candidates.size} points, so it needs a region:{lines.join("")}"
-      }
+      :ambiguous(station, candidates) => list_candidates(station, candidates)
       :in_gap(station, equation) => "{station} is in the gap left by equation {equation}"
       :before_start(station, start) => "{station} is before the road's start at {start}"
       :past_end(station, end) => "{station} is past the road's end at {end}"
@@ -265,6 +262,36 @@ pub Refusal is Shown {
       :no_such_region(number, last) => "there's no R{number}: the road ends in R{last}"
     }
   }
+}
+
+// Whether a message has a heading, then a line for each candidate in order, and nothing else.
+pub spec fn lists(message: [u8], station: Station, candidates: [Candidate]) -> Bool {
+  lines = message.parts('\n')
+  lines.size == candidates.size + 1
+    and lines[0] == "{station} names {candidates.size} points, so it needs a region:"
+    and every i, candidate in candidates {
+      lines[i + 1] == "  {candidate.label} at {candidate.distance} ft"
+    }
+}
+
+fn list_candidates(station: Station, candidates: [Candidate]) -> Text {
+  claim lists(result, station, candidates)
+
+  heading = "{station} names {candidates.size} points, so it needs a region:"
+  lines = candidates.map(candidate => "\n  {candidate.label} at {candidate.distance} ft")
+  proof {
+    heading_is_one_line(station, candidates.size)
+    prove every i, candidate in candidates {
+      lines[i].bytes == "\n" + "  {candidate.label} at {candidate.distance} ft"
+        and not "  {candidate.label} at {candidate.distance} ft".has('\n')
+    } by {
+      candidate_is_one_line(candidate)
+    }
+
+    joined_lines_split(heading, lines)
+  }
+
+  heading + lines.join("")
 }
 
 // Whether the equation that begins `regions[index]` jumps forward over a station.
@@ -404,4 +431,21 @@ pub proof fn written_distance_comes_back(road: Road, distance: Feet) {
     and road.to_distance(label) == distance
 
   stations.label_reads_back(road.to_station(distance))
+}
+
+// The message for an ambiguous station has a line for each point that the station names.
+pub proof fn message_lists_every_point(road: Road, label: Label) {
+  claim if road.to_distance(label) fails Refusal(refusal) and refusal is :ambiguous(_, _) {
+    lists("{refusal}", label.station, road.candidates(label.station))
+  }
+}
+
+// A crew that copies a label from that message is sent to the distance that's printed beside it.
+pub proof fn printed_candidate_converts(road: Road, station: Station, candidate: Candidate) {
+  require road.candidates(station).has(candidate)
+
+  claim Label.read("{candidate.label}") is some(copied)
+    and Feet.read("{candidate.distance}") == road.to_distance(copied)
+
+  stations.label_reads_back(candidate.label)
 }

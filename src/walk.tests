@@ -90,6 +90,17 @@ fn excuse(stakes: [Stake], label: Label) -> Text {
   }
 }
 
+// Reads a message as a crew would, and converts the label on each line below its heading.
+fn expect_listed(road: Road, message: Str, named: [Stake]) {
+  lines = message.lines()
+  expect lines.size == named.size + 1
+  for i, stake in named {
+    (label, distance) = lines[i + 1].trim().trim_suffix(" ft").cut_text(" at ")
+    expect Feet.read(distance else "") == Feet.units(stake.distance)
+    expect Label.read(label) is some(copied) and road.to_distance(copied).units == stake.distance
+  }
+}
+
 fn expect_same_distance(road: Road, stakes: [Stake], label: Label) {
   var named = stakes.filter(stake => {
     station_of(stake.station) == label.station
@@ -103,6 +114,7 @@ fn expect_same_distance(road: Road, stakes: [Stake], label: Label) {
       expect named.size > 1
       expect candidates.map(it => (it.label, it.distance.units))
         == named.map(stake => (label_of(stake), stake.distance))
+      expect_listed(road, "{refusal}", named)
     } else {
       expect named.is_empty()
       expect "{refusal}" == excuse(stakes, label)

@@ -22,4 +22,8 @@ expect_equal "$(cat out)" ""
 expect_equal "$(grep -c '^  0+50.00 R' err)" 20001
 expect_equal "$(tail -n 1 err)" "  0+50.00 R20001 at 2000050.00 ft"
 
+# Region Rn begins 100 ft after the one before it, and no line is missing, repeated or out of order.
+seq 20001 | awk '{ printf "  0+50.00 R%d at %d.00 ft\n", $1, $1 * 100 - 50 }' > listed
+tail -n +2 err | cmp - listed
+
 expect_equal "$(stations regions | grep -c '^R')" 20001

@@ -17,3 +17,34 @@ proof fn station_is_trimmed(text: [u8], station: Station) {
 
   stations.spelled_station_is_plain(text, station)
 }
+
+proof fn heading_is_one_line(station: Station, count: Int) {
+  claim not "{station} names {count} points, so it needs a region:".has('\n')
+}
+
+proof fn candidate_is_one_line(candidate: Candidate) {
+  claim not "  {candidate.label} at {candidate.distance} ft".has('\n')
+}
+
+// Each of `lines` begins with its line break, and has no other.
+proof fn joined_lines_split(heading: [u8], lines: [[u8]]) {
+  require not heading.has('\n')
+  require every line in lines {
+    line.size > 0 and line[0] == '\n' and not line[1..].has('\n')
+  }
+
+  decreases lines.size
+
+  spec parts = (heading + lines.join("")).parts('\n')
+  claim parts.size == lines.size + 1 and parts[0] == heading
+  claim every i, line in lines { parts[i + 1] == line[1..] }
+
+  parts_join(heading, '\n', [])
+  if lines.last() is some(last) {
+    earlier = lines[..lines.size - 1]
+    joined_lines_split(heading, earlier)
+    prove lines.join("") == earlier.join("") + last
+    prove heading + lines.join("") == (heading + earlier.join("")) + ['\n'] + last[1..]
+    parts_join(heading + earlier.join(""), '\n', last[1..])
+  }
+}
