@@ -1,5 +1,6 @@
 // These tests run the real main on a simulated machine.
 import server/scenarios { CommandResult, run_command }
+import ./walk { Legs, NearZero, Plan, Stake, label_of, station_of }
 
 const sample_road = "--start 10+00 --length 4000 -e 20+00=25+00 -e 40+00=38+00"
 
@@ -81,5 +82,60 @@ test "what can't be read exactly exits with 2" with scenarios {
       == failed(2, "FEET has to be a number with at most 2 decimal places (see --help)")
     expect ask("-e 45+00 regions")
       == failed(2, "--equation must be two stations, BACK=AHEAD, such as 20+00=25+00 (see --help)")
+  })
+}
+
+fn ask_about(plan: Plan, question: Str) -> CommandResult {
+  var options = "--start {station_of(plan.start)} --length {Feet.units(plan.length)}"
+  for (back, ahead) in plan.equations { options += " -e {station_of(back)}={station_of(ahead)}" }
+  run_command("{options} {question}")
+}
+
+// What `to-distance` has to print for a label, going by the stakes alone.
+fn staked_answer(stakes: [Stake], label: Label) -> CommandResult {
+  named = walk.named_by(stakes, label)
+  if named.is_empty() { return failed(1, walk.excuse(stakes, label)) }
+  if named is [only] { return printed("{Feet.units(only.distance)}") }
+
+  var message = "{label.station} names {named.size} points, so it needs a region:"
+  for stake in named {
+    message += "\n  {label_of(stake)} at {Feet.units(stake.distance)} ft"
+  }
+
+  failed(1, message)
+}
+
+test "the command converts a station as the walk does" (legs: Legs, units: NearZero)
+    with scenarios {
+  plan = walk.plan_of(legs)
+  stakes = walk.walk(plan)
+  station = station_of(units)
+  with_tool(() => {
+    expect ask_about(plan, "to-distance {station}") == staked_answer(stakes, Label { station })
+    for region in 1..=legs.size + 1 {
+      label = Label { station, region }
+      expect ask_about(plan, "to-distance {label}") == staked_answer(stakes, label)
+    }
+  })
+}
+
+test "the command finds each region where the walk does" (legs: Legs) with scenarios {
+  plan = walk.plan_of(legs)
+  stakes = walk.walk(plan)
+  with_tool(() => {
+    listing = ask_about(plan, "regions")
+    rows = listing.stdout.lines()
+    expect listing.exit_code == 0 and rows.size == legs.size + 1
+
+    for region in 1..=legs.size {
+      inside = stakes.filter(stake => stake.region == region)
+      (first, last) = (inside[0], inside[inside.size - 1])
+      (begins_at, ends_at) = (Feet.units(first.distance), Feet.units(last.distance))
+      expect rows[region].words().list().join(" ")
+        == "R{region} {station_of(first.station)} {station_of(last.station)} {begins_at} {ends_at}"
+
+      expect stakes.last_where(stake => stake.distance == first.distance) is some(ahead)
+        and ask_about(plan, "to-station {begins_at}") == printed("{label_of(ahead)}")
+    }
   })
 }

@@ -3,10 +3,10 @@
 import ./roads { BadRoad, Equation, OffRoad, Road }
 import ./stations { Feet, Label, Station }
 
-data Plan { start: Int, length: Int, equations: List<(Int, Int)> }
-data Stake { distance: Int, station: Int, region: Int }
+pub data Plan { start: Int, length: Int, equations: List<(Int, Int)> }
+pub data Stake { distance: Int, station: Int, region: Int }
 
-fn walk(plan: Plan) -> List<Stake> {
+pub fn walk(plan: Plan) -> List<Stake> {
   var stakes = List<Stake>(), station = plan.start, passed = 0
   for distance in 0..=plan.length {
     stakes.push(Stake { distance, station, region: passed + 1 })
@@ -35,7 +35,7 @@ fn complaint(plan: Plan, stakes: [Stake]) -> Text? {
   }
 }
 
-fn station_of(units: Int) -> Station { Station { feet: Feet.units(units) } }
+pub fn station_of(units: Int) -> Station { Station { feet: Feet.units(units) } }
 
 fn road_of(plan: Plan) -> Road {
   equations = plan.equations.map(((back, ahead)) => {
@@ -45,7 +45,7 @@ fn road_of(plan: Plan) -> Road {
   Road(station_of(plan.start), Feet.units(plan.length), equations)
 }
 
-fn label_of(stake: Stake) -> Label {
+pub fn label_of(stake: Stake) -> Label {
   Label { station: station_of(stake.station), region: stake.region }
 }
 
@@ -62,7 +62,7 @@ fn expect_same_stations(road: Road, stakes: [Stake], length: Int) {
 }
 
 // What the surveyor says of a label that's on no stake.
-fn excuse(stakes: [Stake], label: Label) -> Text {
+pub fn excuse(stakes: [Stake], label: Label) -> Text {
   station = label.station
   (start, end) = (stakes[0], stakes[stakes.size - 1])
 
@@ -101,14 +101,19 @@ fn expect_listed(road: Road, message: Str, named: [Stake]) {
   }
 }
 
-fn expect_same_distance(road: Road, stakes: [Stake], label: Label) {
+// The first stake at each point that a label names.
+pub fn named_by(stakes: [Stake], label: Label) -> List<Stake> {
   var named = stakes.filter(stake => {
     station_of(stake.station) == label.station
       and (label.region is none or label == label_of(stake))
   })
 
   named.dedup_by(stake => stake.distance)
+  named
+}
 
+fn expect_same_distance(road: Road, stakes: [Stake], label: Label) {
+  named = named_by(stakes, label)
   distance = road.to_distance(label) catch refusal {
     if refusal is :ambiguous(_, candidates) {
       expect named.size > 1
@@ -163,19 +168,22 @@ test "every tiny plan matches the walk, including those that aren't roads" {
 }
 
 // The ranges are small, so that regions often overlap, touch or have no length.
-type NearZero = Int where -8 <= it <= 8
-type Short = Int where 0 <= it <= 6
-data Leg { first: NearZero, length: Short }
-type Legs = List<Leg> where 1 <= it.size <= 10
+pub type NearZero = Int where -8 <= it <= 8
+pub type Short = Int where 0 <= it <= 6
+pub data Leg { first: NearZero, length: Short }
+pub type Legs = List<Leg> where 1 <= it.size <= 10
 
-test "a road with many equations matches the walk" (legs: Legs) {
+pub fn plan_of(legs: Legs) -> Plan {
   var equations = List<(Int, Int)>()
   for i in 1..legs.size {
     equations.push((legs[i - 1].first + legs[i - 1].length, legs[i].first))
   }
 
-  plan = Plan { start: legs[0].first, length: legs.sum(leg => leg.length), equations }
+  Plan { start: legs[0].first, length: legs.sum(leg => leg.length), equations }
+}
 
+test "a road with many equations matches the walk" (legs: Legs) {
+  plan = plan_of(legs)
   expect complaint(plan, walk(plan)) is none
   expect_same_answers(plan)
 }
