@@ -42,8 +42,6 @@ pub proof fn equation_is_read_as_spelled(text: Str, equation: Equation) {
 
   prove every at in 0..text.size {
     if spells_station(text.bytes[..at].trim(), equation.back) { not text.bytes[..at].has('=') }
-  } by {
-    side_has_no_equals_sign(text.bytes[..at], equation.back)
   }
 }
 
@@ -54,13 +52,11 @@ pub proof fn equation_is_printed_as_spelled(equation: Equation) {
 
   back = "{equation.back}"
   ahead = "{equation.ahead}"
-  stations.station_is_printed_as_spelled(equation.back)
-  stations.station_is_printed_as_spelled(equation.ahead)
+
+  stations.station_is_printed_as_spelled(equation.back)   // The left side spells the back station,
+  stations.station_is_printed_as_spelled(equation.ahead)  // and the right side the ahead one.
   station_is_trimmed(back, equation.back)
   station_is_trimmed(ahead, equation.ahead)
-  prove "{equation}".bytes[back.size] == '='
-  prove "{equation}".bytes[..back.size] == back
-  prove "{equation}".bytes[back.size + 1..] == ahead
   equation_is_read_as_spelled("{equation}", equation)
 }
 
@@ -185,6 +181,7 @@ pub fn Road.new(start: Station, length: Feet, equations: [Equation]) -> Road {
 
   var regions = List<Region>(), begins_at = Feet(0), first = start
   for index, equation in equations {
+    // The region that's being built begins just after the equations that have been passed.
     invariant first == station_after(start, equations, index)
     invariant begins_at.units == units_through(start, equations, index)
 
@@ -280,7 +277,6 @@ fn list_candidates(station: Station, candidates: [Candidate]) -> Text {
   heading = "{station} names {candidates.size} points, so it needs a region:"
   lines = candidates.map(candidate => "\n  {candidate.label} at {candidate.distance} ft")
   proof {
-    heading_is_one_line(station, candidates.size)
     prove every i, candidate in candidates {
       lines[i].bytes == "\n" + "  {candidate.label} at {candidate.distance} ft"
         and not "  {candidate.label} at {candidate.distance} ft".has('\n')

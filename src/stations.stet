@@ -199,8 +199,6 @@ pub proof fn label_is_read_as_spelled(text: Str, label: Label) {
   if Label.read(text) == label { read_label_is_spelled(text, label) }
   if label.region is none and spells_label(text, label) {
     station_is_read_as_spelled(text, label.station)
-    spelled_station_is_plain(text, label.station)
-    cut_join(text, 'R', [])
   }
 
   prove every spelling: LabelSpelling {

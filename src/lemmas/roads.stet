@@ -2,24 +2,10 @@
 
 part of roads
 
-proof fn side_has_no_equals_sign(side: [u8], station: Station) {
-  require spells_station(side.trim(), station)
-
-  claim not side.has('=')
-
-  stations.spelled_station_is_plain(side.trim(), station)
-}
-
 proof fn station_is_trimmed(text: [u8], station: Station) {
   require spells_station(text, station)
 
   claim text.trim() == text
-
-  stations.spelled_station_is_plain(text, station)
-}
-
-proof fn heading_is_one_line(station: Station, count: Int) {
-  claim not "{station} names {count} points, so it needs a region:".has('\n')
 }
 
 proof fn candidate_is_one_line(candidate: Candidate) {
@@ -39,12 +25,9 @@ proof fn joined_lines_split(heading: [u8], lines: [[u8]]) {
   claim parts.size == lines.size + 1 and parts[0] == heading
   claim every i, line in lines { parts[i + 1] == line[1..] }
 
-  parts_join(heading, '\n', [])
   if lines.last() is some(last) {
     earlier = lines[..lines.size - 1]
     joined_lines_split(heading, earlier)
-    prove lines.join("") == earlier.join("") + last
-    prove heading + lines.join("") == (heading + earlier.join("")) + ['\n'] + last[1..]
     parts_join(heading + earlier.join(""), '\n', last[1..])
   }
 }

@@ -21,18 +21,12 @@ proof fn only_zeros_are_exact(digits: [u8], hundredths: Int) {
     == (hundredths == value_of_digits(digits[..2], 10)
       and every i in 2..digits.size { digits[i] == '0' })
 
-  if digits.size == 2 {
-    prove Int(10).power(digits.size) == 100
-    prove digits[..2] == digits
-    return
-  }
+  if digits.size == 2 { return }
 
   rest = digits[..digits.size - 1]
   only_zeros_are_exact(rest, hundredths)
-  prove rest[..2] == digits[..2]
-  prove hundredths * Int(10).power(digits.size) == 10 * (hundredths * Int(10).power(rest.size))
-  prove value_of_digits(digits, 10) == 10 * value_of_digits(rest, 10) + digits[rest.size] - '0'
-  prove rest.size > 2 or Int(10).power(rest.size) == 100
+
+  // Whole hundredths are a multiple of ten of the last place, so its digit has to be 0.
   prove (hundredths * Int(10).power(rest.size)) % 100 == 0 by {
     power_of_sum(10, 2, rest.size - 2)
     prove Int(10).power(2) == 100
@@ -43,12 +37,7 @@ proof fn hundredths_are_read_exactly(digits: [u8], hundredths: Int) {
   claim (read_hundredths(digits) == hundredths)
     == (digits.size > 0 and are_digits(digits) and are_hundredths(digits, hundredths))
 
-  if digits.size >= 2 and are_digits(digits) {
-    only_zeros_are_exact(digits, hundredths)
-    two_digits_are_small(digits[..2])
-  }
-
-  if digits.size == 1 { prove Int(10).power(digits.size) == 10 }
+  if digits.size >= 2 and are_digits(digits) { only_zeros_are_exact(digits, hundredths) }
 }
 
 // The hundredths of a foot that `amount` has beyond a spelling's whole feet.
@@ -81,7 +70,6 @@ proof fn read_station_is_spelled(text: Str, station: Station) {
   hundredths_are_read_exactly(spelling.decimals, spelling.left_over(station.feet))
   prove spelling.is_valid()
   prove spelling.written() == text
-  prove spelling.is_worth(station.feet)
 }
 
 proof fn spelling_is_read(text: Str, spelling: Spelling, station: Station) {
@@ -126,8 +114,6 @@ proof fn read_label_is_spelled(text: Str, label: Label) {
     station_is_read_as_spelled(station, label.station)
     prove spelling.written() == text
     prove spelling.means(label)
-  } else {
-    station_is_read_as_spelled(text, label.station)
   }
 }
 
@@ -139,8 +125,5 @@ proof fn label_spelling_is_read(text: Str, spelling: LabelSpelling, label: Label
   before = if spelling.has_space { spelling.station + " " } else { spelling.station }
   spelled_station_is_plain(spelling.station, label.station)
   prove text == before + ['R'] + spelling.region
-  cut_join(before, 'R', spelling.region)
-  prove (before.strip_suffix(" ") else before) == spelling.station
-  utf8_ascii(spelling.station)
   station_is_read_as_spelled(spelling.station, label.station)
 }
