@@ -70,25 +70,41 @@ fn main() {
 | `Station.read`, `Label.read`, `Equation.read` | the value of a text, or none | |
 
 ## What's proved, and what's tested
-Proved, for every input to the library:
+Proved about the notation, for every text and value:
+- A written station is worth its hundreds of feet, plus its feet and decimals, so `12+50` is 1,250
+  feet. A minus sign covers all of that. A text is read exactly when it has that form, with two
+  digits of feet, and is worth a whole number of hundredths that fits in 64 bits.
+  Nothing is rounded.
+- A label is read as just the station and the region number that are written, or else is refused.
+- The left side of a written equation is its back station, and the right side its ahead one.
+- A printed station, label or equation follows those same rules, and reads back as itself.
+
+Proved about the conversions, for every input to the library:
 - A road is accepted exactly when its length isn't negative, it reaches each equation in turn, and
   its last station fits in 64 bits. Its stations then begin at the start, advance a foot for each
   foot, and jump just as the equations say.
 - A station converts exactly when it names one point, in its region if it has one, and the answer is
-  that point. If it names several, the refusal lists each of them once, with a region.
+  that point.
+- If it names several, the refusal lists each of them once, with a region. So does the refusal's
+  message, on a line for each, and each label there converts to the distance that's beside it.
 - A distance converts exactly when it's on the road, and gets a station of that point.
 - A distance comes back unchanged from its labeled station, even exactly at an equation, and even if
   the label is printed and read again.
-- A printed station or label reads back as itself.
+- A refusal holds a true reason, with the right details: a gap that the station is in, the end that
+  it's beyond, the range of its region, or the first equation that a road doesn't reach.
 - No call of the library's functions panics.
 
-Only tested:
-- That the text `12+50` means 1,250 feet, which other spellings are accepted or refused, and the
-  reading of equations.
-- Which reason is given for a road that can't exist or a station that names no point, and the
-  wording of every message, including the printed list of candidates.
-- The command: its arguments, output and exit codes.
+The proofs stop at the library's values and texts, and assume the claims of Stet's standard library,
+which reads and prints plain numbers of feet. Their lemmas are in src/lemmas/.
 
-The tests also compare the library with a model that walks the road and stakes every station.
+Only tested:
+- That each message, other than the list of candidates, words its reason and details correctly.
+- That a station prints with two decimals and no extra zeros in front, and a label with a space.
+- Which region a candidate gets when its station is the same on both sides of an equation.
+- The command: its arguments, its table of regions, its exit codes, and that it prints the library's
+  answers and messages unchanged.
+
+The tests compare the library and the command with a model that walks the road and stakes every
+station. They have to agree on each answer, and on why a station or a road is refused.
 
 Checked at run time: a `Region` or a region number that you build yourself has to be a valid one.
