@@ -85,6 +85,27 @@ test "what can't be read exactly exits with 2" with scenarios {
   })
 }
 
+test "a second start or length is refused, wherever it's given" with scenarios {
+  with_tool(() => {
+    for (name, extra) in [
+      ("--start", "--start 11+00"),
+      ("--start", "-s 11+00"),
+      ("--length", "--length=9000"),
+      ("--length", "-l 9000"),
+    ] {
+      refused = failed(2, "{name} was given twice (see --help)")
+      expect ask("{extra} to-distance 12+50") == refused
+      expect ask("to-distance 12+50 {extra}") == refused
+    }
+  })
+}
+
+test "equations may be given on both sides of the command" with scenarios {
+  with_tool(() => {
+    expect ask("to-station 4000 -e 50+00=60+00") == printed("63+00.00 R4")
+  })
+}
+
 fn ask_about(plan: Plan, question: Str) -> CommandResult {
   var options = "--start {station_of(plan.start)} --length {Feet.units(plan.length)}"
   for (back, ahead) in plan.equations { options += " -e {station_of(back)}={station_of(ahead)}" }
