@@ -30,3 +30,4 @@
 - A wrong region is refused, even if the station alone would name just one point.
 - After a jump backward, a refused station may be in several gaps, or beyond an end as well. The
   refusal names the first such gap along the road, or else the start, or else the end.
+- The command refuses a second `--start` or `--length`, even one with the same value.

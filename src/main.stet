@@ -67,7 +67,8 @@ fn report(exit_code: u8, message: Str) -> u8 {
 }
 
 fn main() -> u8 {
-  options = cli.read<Options>("stations") catch e { return cli.report(e) }
+  // To choose between two starts or two lengths would be a guess.
+  options = cli.read<Options>("stations", reject_repeats: true) catch e { return cli.report(e) }
   text = answer(options) catch e {
     return match e {
       roads.Refusal(refusal) => report(exit_refused, "{refusal}")
