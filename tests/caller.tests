@@ -1,0 +1,60 @@
+// Uses each call, field and failure that the library offers. These imports are by name, so this
+// file sees only what another project would, and stops compiling if any of it is out of reach.
+import roads { BadRoad, Candidate, Equation, OffRoad, Refusal, Region, Road }
+import stations { Feet, Label, RegionNumber, Station }
+
+fn station(feet: Feet) -> Station { Station { feet } }
+
+fn gap() -> Equation { Equation { back: station(2000), ahead: station(2500) } }
+fn overlap() -> Equation { Equation { back: station(4000), ahead: station(3800) } }
+fn sample_road() -> Road { Road(station(1000), 4000, [gap(), overlap()]) }
+
+fn label(feet: Feet, region: RegionNumber? = none) -> Label {
+  Label { station: station(feet), region }
+}
+
+// Returns the whole refusal, so that a test can compare each of its details.
+fn refusal_of(asked: Label) -> Refusal? {
+  road = sample_road()
+  _ = road.to_distance(asked) catch refusal { return refusal }
+  none
+}
+
+fn second_region() -> Region {
+  Region { begins_at: 1000, ends_at: 2500, first: station(2500), last: station(4000) }
+}
+
+test "a caller can read and print the notation" {
+  expect Station.read("12+50") == station(1250)
+  expect Label.read("12+50 R2") == label(1250, 2)
+  expect Equation.read("20+00=25+00") == gap()
+  expect "{station(1250)}, {label(1250, 2)}, {gap()}" == "12+50.00, 12+50.00 R2, 20+00.00=25+00.00"
+}
+
+test "a caller can look at a road, and convert both ways" {
+  road = sample_road()
+  expect road.length == 4000 and road.regions[1] == second_region()
+  expect road.to_station(2600) == label(3900, 3)
+  expect road.to_distance(label(3900, 3)) == 2600
+}
+
+test "a caller gets the candidates, with or without a refusal" {
+  candidates: List<Candidate> = [
+    Candidate { label: label(3900, 2), distance: 2400 },
+    Candidate { label: label(3900, 3), distance: 2600 },
+  ]
+
+  expect sample_road().candidates(station(3900)) == candidates
+  expect refusal_of(label(3900)) == :ambiguous(station(3900), candidates)
+}
+
+test "a caller gets the details of each other refusal" {
+  expect refusal_of(label(2200)) == :in_gap(station(2200), gap())
+  expect refusal_of(label(900)) == :before_start(station(900), station(1000))
+  expect refusal_of(label(5400)) == :past_end(station(5400), station(5300))
+  expect refusal_of(label(1200, 2)) == :outside_region(station(1200), 2, second_region())
+  expect refusal_of(label(1200, 4)) == :no_such_region(4, 3)
+  expect sample_road().to_station(4001) fails OffRoad { distance: 4001, length: 4000 }
+  expect Road(station(1000), 999, [gap()]) fails BadRoad(reason)
+    and reason == :equation_past_end(gap())
+}
