@@ -14,7 +14,8 @@ names several points needs its region, and one that names none is refused.
   and the distance converts to the ahead one.
 
 ## The command
-Build it with `stet build -o tmp/stations`. This road has a gap, and then an overlap:
+Build it with `stet build src/stations/main.stet -o tmp/stations`. This road has a gap, and then an
+overlap:
 
 ```console
 $ stations() { tmp/stations --start 10+00 --length 4000 -e 20+00=25+00 -e 40+00=38+00 "$@"; }
@@ -41,11 +42,12 @@ It exits with 1 if it refuses a conversion, and with 2 if it can't read an argum
 can't exist.
 
 ## The library
-src/stations.stet has the notation, and src/roads.stet has the conversions. In a file beside them:
+stations.stet has the notation, and roads.stet has the conversions. To use them in your own project,
+run `stet add DIR survey/stations` there, where DIR is this folder:
 
 ```stet
-import ./roads { Equation, Road }
-import ./stations { Label, Station }
+import survey/stations { Label, Station }
+import survey/stations/roads { Equation, Road }
 
 fn main() {
   overlap = Equation { back: Station { feet: 2000 }, ahead: Station { feet: 1800 } }
@@ -95,7 +97,7 @@ Proved about the conversions, for every input to the library:
 - No call of the library's functions panics.
 
 The proofs stop at the library's values and texts, and assume the claims of Stet's standard library,
-which reads and prints plain numbers of feet. Their lemmas are in src/lemmas/.
+which reads and prints plain numbers of feet. Their lemmas are in lemmas/.
 
 Only tested:
 - That each message, other than the list of candidates, words its reason and details correctly.

@@ -1,5 +1,7 @@
 // How stations are written: 12+50.00 for a station, and 12+50.00 R2 for one with its region.
 
+pub module
+
 must not panic
 
 part lemmas/stations

@@ -1,5 +1,7 @@
 // A road's stationing, and the conversions between its stations and true distances.
 
+pub module
+
 must not panic
 
 part lemmas/roads
@@ -171,7 +173,7 @@ pub spec fn are_divided_by(regions: [Region], equations: [Equation]) -> Bool {
 
 // Takes the equations in the order that they're met along the road. They can't be sorted here,
 // because after an overlap a later equation may have a lower station.
-pub fn Road.new(start: Station, length: Feet, equations: [Equation]) -> Road {
+pub fn Road.new(start: Station, length: Feet, equations: [Equation]) -> Road fails BadRoad {
   claim succeeds == is_road(start, length, equations)
   claim if succeeds { result.length == length and result.regions[0].first == start }
   claim if succeeds { are_divided_by(result.regions, equations) }
@@ -216,7 +218,7 @@ pub OffRoad is Shown {
 
 // Returns the station at a true distance from the road's start, always with its region. Exactly at
 // an equation, that's the ahead station.
-pub fn Road.to_station(self, distance: Feet) -> Label {
+pub fn Road.to_station(self, distance: Feet) -> Label fails OffRoad {
   claim fails == not 0 <= distance <= @length
   claim if fails OffRoad(off_road) { off_road == OffRoad { distance, length: @length } }
   claim if succeeds { result.region is not none and @names(result, distance) }
@@ -327,7 +329,7 @@ pub spec fn Road.is_reason(self, label: Label, refusal: Refusal) -> Bool {
 }
 
 // Returns the true distance from the road's start to the one point that a label names.
-pub fn Road.to_distance(self, label: Label) -> Feet {
+pub fn Road.to_distance(self, label: Label) -> Feet fails Refusal {
   // The answer is a point that the label names, and the label names no other.
   claim if succeeds { @names(label, result) }
   claim if succeeds {

@@ -1,6 +1,6 @@
 // These tests run the real main on a simulated machine.
 import server/scenarios { CommandResult, run_command }
-import ./walk { Legs, NearZero, Plan, Stake, label_of, station_of }
+import /walk { Legs, NearZero, Plan, Stake, label_of, station_of }
 
 const sample_road = "--start 10+00 --length 4000 -e 20+00=25+00 -e 40+00=38+00"
 

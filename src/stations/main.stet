@@ -1,9 +1,9 @@
 // A command for trying the library's conversions on a road that's given by its options.
 import cli
 import io
+import roads { Equation, Road }
+import stations { Feet, Label, Station }
 import unicode
-import ./roads { Equation, Road }
-import ./stations { Feet, Label, Station }
 
 // Converts between true distances along a road and its stations.
 data Options {
