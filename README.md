@@ -105,6 +105,7 @@ Only tested:
 - Which region a candidate gets when its station is the same on both sides of an equation.
 - The command: its arguments, its table of regions, its exit codes, and that it prints the library's
   answers and messages unchanged.
+- That another project can add the library, and use each call in the table above.
 
 The tests compare the library and the command with a model that walks the road and stakes every
 station. They have to agree on each answer, and on why a station or a road is refused.
