@@ -1,17 +1,12 @@
 # Notes
 
 ## Open questions
-- **Should a station need its region if it's in a gap, but another region uses it?** Here it doesn't,
-  since it names just one point. With `20+00=25+00` and then `30+00=5+00`, a bare `21+00` goes to R3,
-  and so does `6+00` on a road that starts at `10+00`. The spec rejects stations "inside a gap or
-  beyond the road's ends", and a crew that meant R1 would get no warning.
-- **Is a negative station's sign on the whole number?** Here it is, so `-1+50` is -150 feet. An office
-  that reads it as -100 + 50 would be 100 feet off.
-- **Do regions need names of the surveyor's own?** Here they're R1, R2 and so on from the start of
-  the road. So adding an equation renames the regions after it, and a label that was written down
-  earlier has to be read against the equations that it was written for.
-- **Can stations count down along a road?** The spec doesn't mention it, so here they always count
-  up within a region.
+- **Is a row of empty cells in a points file a blank line?** Here it is, since a spreadsheet saves
+  an empty row as `,`. Empty cells after the name are ignored for the same reason. A third cell with
+  text in it makes the line unreadable, since it may be the rest of a name that wasn't quoted.
+- **Should a staking list be safe to open in a spreadsheet?** The ticket has cells quoted only where
+  CSV needs it, so nothing else is done to them. A spreadsheet may take a negative station, or a
+  name that begins with `=`, for a formula.
 
 ## Rules that must always hold
 1. **A crew is never sent to a guess.** A station that names more than one point is refused unless
@@ -23,16 +18,31 @@
 5. **The stations are the ones on the plans.** They begin at the starting station, advance a foot
    for each foot of road, and jump only at the equations.
 6. **What's written is what's read.** A printed station reads back as itself, and nothing is rounded.
+7. **A staking list has every row that's due, once and in order, and no other.** A row is one
+   station in one region. Within the stretch, one is due at each end, at each station that's a
+   multiple of the interval, at both stations of each equation, and at each named point.
+8. **Each row's station, as printed, converts back to that row's distance.**
+9. **The steps add up to the last run,** which is the true length between the stretch's ends.
 
 ## Other rules
 - A station has exactly two digits of feet after its `+`. `12+5`, `1+250` and a bare `1250` are
   refused, since each could be read in more than one way.
 - An equation that the road never reaches is refused. One may be at either end of the road, or at
   the same point as another, which makes a region of no length.
-- A station's points are counted over the whole road. So a station that one equation skips is
-  accepted if another region uses it, and the station of `20+00=20+00` needs no region. A list of
-  candidates gives that point once, with the region behind it.
+- A station's points are counted over the whole road. So a station that one equation skips
+  needs no region if just one other region uses it, and nor does the station of `20+00=20+00`. A
+  list of candidates gives that point once, with the region behind it. A staking list has both rows.
 - A wrong region is refused, even if the station alone would name just one point.
 - After a jump backward, a refused station may be in several gaps, or beyond an end as well. The
   refusal names the first such gap along the road, or else the start, or else the end.
 - The command refuses a second `--start` or `--length`, even one with the same value.
+- `stake` reports all that it can in one run: the interval, `--from`, `--to`, a list that's too
+  long, and then the bad lines of the points file. It exits with 2 if any of them calls for that, so
+  a list that's too long even without its refused points exits with 2. An argument, a file or a road
+  that can't be read is reported alone.
+- `line N` counts every line of the points file, blank ones too. A name may have a line break inside
+  its quotes, and N is then the line that its row begins on.
+- A points file is UTF-8, and a line that isn't is unreadable. Its lines may end in LF, CR LF or CR.
+  Tabs and line breaks at the ends of a cell are dropped like spaces, and so are spaces around its
+  quotes. A quote inside a cell that isn't quoted is broken quoting.
+- A name that's given twice for one point is listed twice.
