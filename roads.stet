@@ -232,9 +232,13 @@ pub fn Road.to_station(self, distance: Feet) -> Label fails OffRoad {
 
   index = @regions.find_last_where(region => region.begins_at <= distance)
     else panic("the first region begins at 0")
-  region = @regions[index]
-  station = Station { feet: region.first.feet + (distance - region.begins_at) }
-  Label { station, region: index + 1 }
+  Label { station: @regions[index].station_at(distance), region: index + 1 }
+}
+
+internal fn Region.station_at(self, distance: Feet) -> Station {
+  proved require @begins_at <= distance <= @ends_at
+
+  Station { feet: @first.feet + (distance - @begins_at) }
 }
 
 // One of the points that a station names, with a label that names only that point.

@@ -37,7 +37,7 @@ fn complaint(plan: Plan, stakes: [Stake]) -> Text? {
 
 pub fn station_of(units: Int) -> Station { Station { feet: Feet.units(units) } }
 
-fn road_of(plan: Plan) -> Road {
+pub fn road_of(plan: Plan) -> Road {
   equations = plan.equations.map(((back, ahead)) => {
     Equation { back: station_of(back), ahead: station_of(ahead) }
   })

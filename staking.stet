@@ -1,0 +1,124 @@
+// The list of stakes that a crew sets along a stretch of road.
+
+pub module
+
+must not panic
+
+import ./roads { Refusal, Region, Road }
+import ./stations { Feet, Label }
+
+pub const max_rows = 1_000_000
+
+// One station in one region, so the point at an equation has a row for each of its stations.
+pub data Row {
+  label: Label,    // It always has its region.
+  distance: Feet,  // from the road's start
+  step: Feet,      // from the row before
+  run: Feet,       // from the first row
+  is_back: Bool,   // whether it's an equation's back station
+  is_ahead: Bool,  // whether it's an equation's ahead station
+}
+
+// One thing that keeps a list from being made.
+pub type Problem =
+  | interval_not_above_zero
+  | refused_from(Refusal)
+  | refused_to(Refusal)
+  | too_many_rows
+
+pub Problem is Shown {
+  fn text(self) -> Text {
+    match self {
+      :interval_not_above_zero => "the interval has to be above zero"
+      :refused_from(refusal) | :refused_to(refusal) => "{refusal}"
+      :too_many_rows => "the list would have over {max_rows.with_commas()} rows"
+    }
+  }
+}
+
+// Every problem with a request, in the order of Problem's cases.
+pub data NoList { problems: List<Problem> }
+
+pub NoList is Shown {
+  fn text(self) -> Text { @problems.map(problem => "{problem}").join("\n") }
+}
+
+// Returns the rows in the order that a crew meets them, walking from `from` to `to`. Those default
+// to the road's start and its end.
+pub fn stake(road: Road, interval: Feet, from: Label? = none, to: Label? = none) -> List<Row>
+    fails NoList {
+  var problems = List<Problem>()
+  if interval <= 0 { problems.push(:interval_not_above_zero) }
+
+  start: Feet? = locate_end(road, from, 0) catch refusal {
+    problems.push(:refused_from(refusal))
+    none
+  }
+
+  finish: Feet? = locate_end(road, to, road.length) catch refusal {
+    problems.push(:refused_to(refusal))
+    none
+  }
+
+  if interval > 0 and start is some(first) and finish is some(last) {
+    var places = find_places(road, interval, min(first, last), max(first, last))
+    if places.size > max_rows { problems.push(:too_many_rows) }
+    if first > last { places.reverse() }
+    if problems.is_empty() { return make_rows(road, places) }
+  }
+
+  fail NoList { problems }
+}
+
+fn locate_end(road: Road, label: Label?, otherwise: Feet) -> Feet fails Refusal {
+  road.to_distance(label else return otherwise)
+}
+
+// Where a row is: at a distance along the road, in `regions[index]`.
+data Place { index: Int, distance: Feet }
+
+// Returns the places that are due from `low` to `high`, in order along the road. It stops once it
+// has one too many, so that a huge list is refused quickly.
+fn find_places(road: Road, interval: Feet, low: Feet, high: Feet) -> List<Place> {
+  var places = List<Place>()
+  for index, region in road.regions {
+    if region.ends_at < low or region.begins_at > high { continue }
+
+    // Each end of this part of the region is an end of the stretch, or else is at an equation.
+    var distance = max(region.begins_at, low)
+    end = min(region.ends_at, high)
+    loop {
+      places.push(Place { index, distance })
+      if places.size > max_rows { return places }
+      if distance == end { break }
+      distance = next_stop(region, interval, distance, end)
+    }
+  }
+
+  places
+}
+
+// Returns the first distance after `distance` that's due a row, going no further than `end`.
+fn next_stop(region: Region, interval: Feet, distance: Feet, end: Feet) -> Feet {
+  // This compares lengths, since the next multiple itself may be too large for Feet.
+  past_multiple = Feet.units(region.station_at(distance).feet.units.floor_mod(interval.units))
+  distance + min(interval - past_multiple, end - distance)
+}
+
+fn make_rows(road: Road, places: [Place]) -> List<Row> {
+  var rows = List<Row>()
+  for at, place in places {
+    (index, distance) = (place.index, place.distance)
+    region = road.regions[index]
+    rows.push(Row {
+      label: Label { station: region.station_at(distance), region: index + 1 },
+      distance,
+      step: if at == 0 { 0 } else { (distance - places[at - 1].distance).abs() },
+      run: (distance - places[0].distance).abs(),
+      is_back: distance == region.ends_at and index < road.regions.size - 1,
+      is_ahead: distance == region.begins_at and index > 0,
+    })
+  }
+
+  rows
+}
