@@ -77,9 +77,18 @@ fn locate_end(road: Road, label: Label?, otherwise: Feet) -> Feet fails Refusal 
 // Where a row is: at a distance along the road, in `regions[index]`.
 data Place { index: Int, distance: Feet }
 
+spec fn is_on(road: Road, place: Place) -> Bool {
+  0 <= place.index < road.regions.size
+    and road.regions[place.index].begins_at <= place.distance <= road.regions[place.index].ends_at
+}
+
 // Returns the places that are due from `low` to `high`, in order along the road. It stops once it
 // has one too many, so that a huge list is refused quickly.
 fn find_places(road: Road, interval: Feet, low: Feet, high: Feet) -> List<Place> {
+  proved require interval > 0 and low <= high
+
+  claim every place in result { is_on(road, place) }
+
   var places = List<Place>()
   for index, region in road.regions {
     if region.ends_at < low or region.begins_at > high { continue }
@@ -100,12 +109,18 @@ fn find_places(road: Road, interval: Feet, low: Feet, high: Feet) -> List<Place>
 
 // Returns the first distance after `distance` that's due a row, going no further than `end`.
 fn next_stop(region: Region, interval: Feet, distance: Feet, end: Feet) -> Feet {
+  proved require interval > 0 and region.begins_at <= distance < end <= region.ends_at
+
+  claim distance < result <= end
+
   // This compares lengths, since the next multiple itself may be too large for Feet.
   past_multiple = Feet.units(region.station_at(distance).feet.units.floor_mod(interval.units))
   distance + min(interval - past_multiple, end - distance)
 }
 
 fn make_rows(road: Road, places: [Place]) -> List<Row> {
+  proved require every place in places { is_on(road, place) }
+
   var rows = List<Row>()
   for at, place in places {
     (index, distance) = (place.index, place.distance)
@@ -113,12 +128,18 @@ fn make_rows(road: Road, places: [Place]) -> List<Row> {
     rows.push(Row {
       label: Label { station: region.station_at(distance), region: index + 1 },
       distance,
-      step: if at == 0 { 0 } else { (distance - places[at - 1].distance).abs() },
-      run: (distance - places[0].distance).abs(),
+      step: if at == 0 { 0 } else { length_between(places[at - 1].distance, distance) },
+      run: length_between(places[0].distance, distance),
       is_back: distance == region.ends_at and index < road.regions.size - 1,
       is_ahead: distance == region.begins_at and index > 0,
     })
   }
 
   rows
+}
+
+fn length_between(one: Feet, other: Feet) -> Feet {
+  proved require one >= 0 and other >= 0
+
+  max(one, other) - min(one, other)
 }

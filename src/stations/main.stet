@@ -1,7 +1,9 @@
 // A command for trying the library's conversions on a road that's given by its options.
 import cli
+import csv
 import io
 import roads { Equation, Road }
+import staking { Problem, Row }
 import stations { Feet, Label, Station }
 import unicode
 
@@ -17,6 +19,12 @@ type Command =
   | to_station(feet: Feet)                     // print the station and region at a distance
   | to_distance(station: Text, region: Text?)  // print the distance to a station, such as 12+50 R2
   | regions                                    // list the regions
+  | stake(interval: Feet, StakeOptions)        // print a staking list, as CSV
+
+data StakeOptions {
+  from: Label?,  // where the list begins, if not at the road's start
+  to: Label?,    // where it ends, if not at the road's end
+}
 
 Options is cli.Cli {
   start as "-s --start STATION"
@@ -24,6 +32,8 @@ Options is cli.Cli {
   equations as "-e --equation BACK=AHEAD"
   command as "COMMAND"
 }
+
+StakeOptions is cli.Cli { from as "--from STATION", to as "--to STATION" }
 
 const exit_refused: u8 = 1
 const exit_bad_input: u8 = 2
@@ -51,18 +61,51 @@ fn region_table(road: Road) -> Text {
   unicode.format_table(rows, [:left, :right, :right, :right, :right]).trim_end()
 }
 
+table equation_cell(is_ahead: Bool, is_back: Bool) -> Str {
+  true  | true  => "AH BK"
+  true  | false => "AH"
+  false | true  => "BK"
+  false | false => ""
+}
+
+fn staking_csv(rows: [Row]) -> Text {
+  var writer = csv.Writer.for_programs(',', line_ending: :lf)
+  writer.write_row(["station", "distance", "step", "run", "equation", "name"])
+  for row in rows {
+    equation = equation_cell(row.is_ahead, row.is_back)
+    writer.write_row(["{row.label}", "{row.distance}", "{row.step}", "{row.run}", equation, ""])
+  }
+
+  // Like each other answer, it gets its last line feed when it's printed.
+  writer.take_text().trim_suffix("\n")
+}
+
 fn answer(options: Options) -> Text {
   road = Road(options.start, options.length, options.equations)
   match options.command {
     :to_station(distance) => "{road.to_station(distance)}"
     :to_distance(station, region) => "{road.to_distance(read_label(station, region))}"
     :regions => region_table(road)
+    :stake(interval, asked) => staking_csv(staking.stake(road, interval, asked.from, asked.to))
   }
 }
 
 // `io.report` prints just one line, and a list of candidates has several.
 fn report(exit_code: u8, message: Str) -> u8 {
   io.print_error("stations: {message}")
+  exit_code
+}
+
+fn report_problems(problems: [Problem]) -> u8 {
+  var exit_code = exit_refused
+  for problem in problems {
+    io.print_error("stations: {problem}")
+    match problem {
+      :interval_not_above_zero | :too_many_rows => exit_code = exit_bad_input
+      :refused_from(_) | :refused_to(_) => {}
+    }
+  }
+
   exit_code
 }
 
@@ -74,6 +117,7 @@ fn main() -> u8 {
       roads.Refusal(refusal) => report(exit_refused, "{refusal}")
       roads.OffRoad(off_road) => report(exit_refused, "{off_road}")
       roads.BadRoad(bad_road) => report(exit_bad_input, "{bad_road}")
+      staking.NoList(no_list) => report_problems(no_list.problems)
       BadLabel(bad) => report(
         exit_bad_input,
         "\"{bad.written}\" isn't a station, such as 12+50, 12+50.25 or 12+50 R2",

@@ -1,0 +1,44 @@
+#!/bin/sh
+# Runs the built program, $PROGRAM, on the longest staking lists and the longest roads.
+set -eu
+
+scratch=$(mktemp -d)
+trap 'rm -rf "$scratch"' EXIT
+cd "$scratch"
+
+heading=station,distance,step,run,equation,name
+
+# The longest list has a million rows.
+"$PROGRAM" --start 0+00 --length 9999.99 stake 0.01 > out
+seq 0 999999 | awk -v heading=$heading '
+  NR == 1 { print heading }
+  { feet = sprintf("%d.%02d", $1 / 100, $1 % 100)
+    printf "%d+%02d.%02d R1,%s,0.0%d,%s,,\n", $1 / 10000, $1 / 100 % 100, $1 % 100, feet, ($1 > 0), feet }
+' | cmp - out
+
+# A longer one is refused. Walking all of the longest road would take years, so each run that's on
+# it has a time limit.
+for length in 10000 90000000000000; do
+  code=0
+  timeout 10 "$PROGRAM" --start 0+00 --length $length stake 0.01 > out 2> err || code=$?
+  [ $code = 2 ]
+  [ ! -s out ]
+  echo "stations: the list would have over 1,000,000 rows" | diff - err
+done
+
+# A short stretch is quick, at either end of that road.
+stake() { timeout 10 "$PROGRAM" --start 0+00 --length 90000000000000 stake "$@"; }
+stake 50 --from 5+00 --to 6+00 > out
+diff - out <<END
+$heading
+5+00.00 R1,500.00,0.00,0.00,,
+5+50.00 R1,550.00,50.00,50.00,,
+6+00.00 R1,600.00,50.00,100.00,,
+END
+
+stake 50 --from 899999999999+60 > out
+diff - out <<END
+$heading
+899999999999+60.00 R1,89999999999960.00,0.00,0.00,,
+900000000000+00.00 R1,90000000000000.00,40.00,40.00,,
+END
