@@ -9,14 +9,20 @@ import ./stations { Feet, Label }
 
 pub const max_rows = 1_000_000
 
+pub type Name = Text where it.size > 0
+
+// An odd point that needs a stake, such as a culvert.
+pub data NamedPoint { label: Label, name: Name }
+
 // One station in one region, so the point at an equation has a row for each of its stations.
 pub data Row {
-  label: Label,    // It always has its region.
-  distance: Feet,  // from the road's start
-  step: Feet,      // from the row before
-  run: Feet,       // from the first row
-  is_back: Bool,   // whether it's an equation's back station
-  is_ahead: Bool,  // whether it's an equation's ahead station
+  label: Label,       // It always has its region.
+  distance: Feet,     // from the road's start
+  step: Feet,         // from the row before
+  run: Feet,          // from the first row
+  is_back: Bool,      // whether it's an equation's back station
+  is_ahead: Bool,     // whether it's an equation's ahead station
+  names: List<Name>,  // its point's names, in the order that they were given
 }
 
 // One thing that keeps a list from being made.
@@ -25,18 +31,19 @@ pub type Problem =
   | refused_from(Refusal)
   | refused_to(Refusal)
   | too_many_rows
+  | refused_point(index: Int, refusal: Refusal)
 
 pub Problem is Shown {
   fn text(self) -> Text {
     match self {
       :interval_not_above_zero => "the interval has to be above zero"
-      :refused_from(refusal) | :refused_to(refusal) => "{refusal}"
+      :refused_from(refusal) | :refused_to(refusal) | :refused_point(_, refusal) => "{refusal}"
       :too_many_rows => "the list would have over {max_rows.with_commas()} rows"
     }
   }
 }
 
-// Every problem with a request, in the order of Problem's cases.
+// Every problem with a request, in the order of Problem's cases and then of the points.
 pub data NoList { problems: List<Problem> }
 
 pub NoList is Shown {
@@ -44,9 +51,15 @@ pub NoList is Shown {
 }
 
 // Returns the rows in the order that a crew meets them, walking from `from` to `to`. Those default
-// to the road's start and its end.
-pub fn stake(road: Road, interval: Feet, from: Label? = none, to: Label? = none) -> List<Row>
-    fails NoList {
+// to the road's start and its end. Each of `points` has to convert, even if it's outside the
+// stretch.
+pub fn stake(
+  road: Road,
+  interval: Feet,
+  from: Label? = none,
+  to: Label? = none,
+  points: [NamedPoint] = [],
+) -> List<Row> fails NoList {
   var problems = List<Problem>()
   if interval <= 0 { problems.push(:interval_not_above_zero) }
 
@@ -60,18 +73,39 @@ pub fn stake(road: Road, interval: Feet, from: Label? = none, to: Label? = none)
     none
   }
 
+  located = locate_points(road, points)
   if interval > 0 and start is some(first) and finish is some(last) {
-    var places = find_places(road, interval, min(first, last), max(first, last))
+    named = located.names.keys().sorted()
+    var places = find_places(road, interval, named, min(first, last), max(first, last))
     if places.size > max_rows { problems.push(:too_many_rows) }
     if first > last { places.reverse() }
-    if problems.is_empty() { return make_rows(road, places) }
+    if problems.is_empty() and located.problems.is_empty() {
+      return make_rows(road, places, located.names)
+    }
   }
 
-  fail NoList { problems }
+  fail NoList { problems: problems + located.problems }
 }
 
 fn locate_end(road: Road, label: Label?, otherwise: Feet) -> Feet fails Refusal {
   road.to_distance(label else return otherwise)
+}
+
+// The names at each distance, and a problem for each point that has no distance.
+data Located { names: Map<Feet, List<Name>>, problems: List<Problem> }
+
+fn locate_points(road: Road, points: [NamedPoint]) -> Located {
+  var names = Map<Feet, List<Name>>(), problems = List<Problem>()
+  for index, point in points {
+    distance = road.to_distance(point.label) catch refusal {
+      problems.push(:refused_point(index, refusal))
+      continue
+    }
+
+    names.get_or_insert(distance, []).push(point.name)
+  }
+
+  Located { names, problems }
 }
 
 // Where a row is: at a distance along the road, in `regions[index]`.
@@ -84,8 +118,8 @@ spec fn is_on(road: Road, place: Place) -> Bool {
 
 // Returns the places that are due from `low` to `high`, in order along the road. It stops once it
 // has one too many, so that a huge list is refused quickly.
-fn find_places(road: Road, interval: Feet, low: Feet, high: Feet) -> List<Place> {
-  proved require interval > 0 and low <= high
+fn find_places(road: Road, interval: Feet, named: [Feet], low: Feet, high: Feet) -> List<Place> {
+  proved require interval > 0 and named.is_sorted() and low <= high
 
   claim every place in result { is_on(road, place) }
 
@@ -100,7 +134,7 @@ fn find_places(road: Road, interval: Feet, low: Feet, high: Feet) -> List<Place>
       places.push(Place { index, distance })
       if places.size > max_rows { return places }
       if distance == end { break }
-      distance = next_stop(region, interval, distance, end)
+      distance = next_stop(region, interval, named, distance, end)
     }
   }
 
@@ -108,17 +142,21 @@ fn find_places(road: Road, interval: Feet, low: Feet, high: Feet) -> List<Place>
 }
 
 // Returns the first distance after `distance` that's due a row, going no further than `end`.
-fn next_stop(region: Region, interval: Feet, distance: Feet, end: Feet) -> Feet {
-  proved require interval > 0 and region.begins_at <= distance < end <= region.ends_at
+fn next_stop(region: Region, interval: Feet, named: [Feet], distance: Feet, end: Feet) -> Feet {
+  proved require interval > 0 and named.is_sorted()
+  proved require region.begins_at <= distance < end <= region.ends_at
 
   claim distance < result <= end
 
   // This compares lengths, since the next multiple itself may be too large for Feet.
   past_multiple = Feet.units(region.station_at(distance).feet.units.floor_mod(interval.units))
-  distance + min(interval - past_multiple, end - distance)
+  stop = distance + min(interval - past_multiple, end - distance)
+
+  next_named = named.get(named.partition_point(it => it <= distance)) else return stop
+  min(stop, next_named)
 }
 
-fn make_rows(road: Road, places: [Place]) -> List<Row> {
+fn make_rows(road: Road, places: [Place], names: Map<Feet, List<Name>>) -> List<Row> {
   proved require every place in places { is_on(road, place) }
 
   var rows = List<Row>()
@@ -132,6 +170,7 @@ fn make_rows(road: Road, places: [Place]) -> List<Row> {
       run: length_between(places[0].distance, distance),
       is_back: distance == region.ends_at and index < road.regions.size - 1,
       is_ahead: distance == region.begins_at and index > 0,
+      names: names.get(distance) else [],
     })
   }
 

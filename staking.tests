@@ -3,8 +3,14 @@ import ./stations { Station }
 import ./walk { Legs, Stake, label_of, station_of }
 
 // The model picks its rows from a walk that has a stake at every hundredth of a foot. `from` and
-// `to` are distances, and all of its numbers are in hundredths.
-fn model_rows(stakes: [Stake], interval: Int, from: Int, to: Int) -> List<Row> {
+// `to` are distances, as is the number beside each name, and all of them are in hundredths.
+fn model_rows(
+  stakes: [Stake],
+  interval: Int,
+  from: Int,
+  to: Int,
+  named: [(Int, Name)] = [],
+) -> List<Row> {
   var rows = List<Row>(), run = 0, previous = from
   positions = List.filled_by(stakes.size, at => if from > to { stakes.size - 1 - at } else { at })
   for at in positions {
@@ -14,7 +20,9 @@ fn model_rows(stakes: [Stake], interval: Int, from: Int, to: Int) -> List<Row> {
     is_back = at + 1 < stakes.size and stakes[at + 1].region != here.region
     is_ahead = at > 0 and stakes[at - 1].region != here.region
     is_end = here.distance == from or here.distance == to
-    if not (is_end or here.station % interval == 0 or is_back or is_ahead) { continue }
+    names = named.filter(it => it.0 == here.distance).map(it => it.1)
+    is_multiple = here.station % interval == 0
+    if not (is_end or is_multiple or is_back or is_ahead or names.size > 0) { continue }
 
     step = (here.distance - previous).abs()
     run += step
@@ -26,6 +34,7 @@ fn model_rows(stakes: [Stake], interval: Int, from: Int, to: Int) -> List<Row> {
       run: Feet.units(run),
       is_back,
       is_ahead,
+      names,
     })
   }
 
@@ -34,10 +43,12 @@ fn model_rows(stakes: [Stake], interval: Int, from: Int, to: Int) -> List<Row> {
 
 type Interval = Int where 1 <= it <= 9
 
+fn pick(stakes: [Stake], number: Int) -> Stake { stakes[number % stakes.size] }
+
 test "a list has the rows that the walk picks" (legs: Legs, interval: Interval, a: u8, b: u8) {
   plan = walk.plan_of(legs)
   (road, stakes, feet) = (walk.road_of(plan), walk.walk(plan), Feet.units(interval))
-  (from, to) = (stakes[Int(a) % stakes.size], stakes[Int(b) % stakes.size])
+  (from, to) = (pick(stakes, a), pick(stakes, b))
 
   expect stake(road, feet, label_of(from), label_of(to))
     == model_rows(stakes, interval, from.distance, to.distance)
@@ -45,6 +56,22 @@ test "a list has the rows that the walk picks" (legs: Legs, interval: Interval, 
     == model_rows(stakes, interval, from.distance, plan.length)
   expect stake(road, feet, to: label_of(to)) == model_rows(stakes, interval, 0, to.distance)
   expect stake(road, feet) == model_rows(stakes, interval, 0, plan.length)
+}
+
+test "named points add the rows that the walk picks" (
+  legs: Legs,
+  interval: Interval,
+  ends: (u8, u8),
+  picks: List<(u8, Name)>,
+) {
+  plan = walk.plan_of(legs)
+  stakes = walk.walk(plan)
+  (from, to) = (pick(stakes, ends.0), pick(stakes, ends.1))
+  points = picks.map(((number, name)) => NamedPoint { label: label_of(pick(stakes, number)), name })
+  named = picks.map(((number, name)) => (pick(stakes, number).distance, name))
+
+  expect stake(walk.road_of(plan), Feet.units(interval), label_of(from), label_of(to), points)
+    == model_rows(stakes, interval, from.distance, to.distance, named)
 }
 
 fn station(feet: Feet) -> Station { Station { feet } }
@@ -55,12 +82,22 @@ fn gap() -> Equation { Equation { back: station(2000), ahead: station(2500) } }
 
 test "each problem with a request is given" {
   road = Road(station(1000), 4000, [gap()])
-  expect stake(road, each(Feet(0), Feet(-50)), bare(2200), bare(900)) fails NoList(no_list)
+  points = [2300, 1250, 5600].map(feet => NamedPoint { label: bare(Feet(feet)), name: "Sign" })
+  expect stake(road, each(Feet(0), Feet(-50)), bare(2200), bare(900), points) fails NoList(no_list)
     and no_list.problems == [
       :interval_not_above_zero,
       :refused_from(:in_gap(station(2200), gap())),
       :refused_to(:before_start(station(900), station(1000))),
+      :refused_point(0, :in_gap(station(2300), gap())),
+      :refused_point(2, :past_end(station(5600), station(5500))),
     ]
+}
+
+test "a refused point stops the list, even if it's outside the stretch" {
+  road = Road(station(1000), 4000, [gap()])
+  points = [NamedPoint { label: bare(2300), name: "Inlet" }]
+  expect stake(road, 50, bare(1000), bare(1100), points) fails NoList(no_list)
+    and no_list.problems == [:refused_point(0, :in_gap(station(2300), gap()))]
 }
 
 fn staked_units(start: Int, length: Int, interval: Int) -> List<Int> {

@@ -102,7 +102,7 @@ fn report_problems(problems: [Problem]) -> u8 {
     io.print_error("stations: {problem}")
     match problem {
       :interval_not_above_zero | :too_many_rows => exit_code = exit_bad_input
-      :refused_from(_) | :refused_to(_) => {}
+      :refused_from(_) | :refused_to(_) | :refused_point(_, _) => {}
     }
   }
 
