@@ -42,3 +42,24 @@ $heading
 899999999999+60.00 R1,89999999999960.00,0.00,0.00,,
 900000000000+00.00 R1,90000000000000.00,40.00,40.00,,
 END
+
+# 100,000 points come in reverse order, on a road with 20,000 equations. Each region runs from 0+00
+# to 1+00, and has five of them.
+equations=$(yes -- -e1+00=0+00 | head -n 20000)
+seq 100000 -1 1 | awk '{ printf "0+%d0 R%d,P%d\n", ($1 - 1) % 5 + 1, ($1 + 4) / 5, $1 }' > points.csv
+"$PROGRAM" --start 0+00 --length 2000100 $equations stake 100 --points points.csv > out
+[ "$(wc -l < out)" = $((1 + 2 * 20001 + 100000)) ]
+[ "$(tail -n 1 out)" = "1+00.00 R20001,2000100.00,100.00,2000100.00,," ]
+seq 100000 | sed 's/^/P/' > names
+grep -o 'P.*' out | cmp - names
+
+# A list that's too long exits with 2, even beside a refused station.
+echo "-1+00,Sign" > points.csv
+code=0
+"$PROGRAM" --start 0+00 --length 10000 stake 0.01 --points points.csv > out 2> err || code=$?
+[ $code = 2 ]
+[ ! -s out ]
+diff - err <<END
+stations: the list would have over 1,000,000 rows
+line 1: -1+00.00 is before the road's start at 0+00.00
+END

@@ -6,6 +6,7 @@ import roads { Equation, Road }
 import staking { Problem, Row }
 import stations { Feet, Label, Station }
 import unicode
+import ./points_file { BadLine, PointsFile }
 
 // Converts between true distances along a road and its stations.
 data Options {
@@ -22,8 +23,9 @@ type Command =
   | stake(interval: Feet, StakeOptions)        // print a staking list, as CSV
 
 data StakeOptions {
-  from: Label?,  // where the list begins, if not at the road's start
-  to: Label?,    // where it ends, if not at the road's end
+  from: Label?,       // where the list begins, if not at the road's start
+  to: Label?,         // where it ends, if not at the road's end
+  points: cli.File?,  // a CSV file with a station and a name on each line
 }
 
 Options is cli.Cli {
@@ -33,7 +35,9 @@ Options is cli.Cli {
   command as "COMMAND"
 }
 
-StakeOptions is cli.Cli { from as "--from STATION", to as "--to STATION" }
+StakeOptions is cli.Cli {
+  from as "--from STATION", to as "--to STATION", points as "--points FILE"
+}
 
 const exit_refused: u8 = 1
 const exit_bad_input: u8 = 2
@@ -73,11 +77,30 @@ fn staking_csv(rows: [Row]) -> Text {
   writer.write_row(["station", "distance", "step", "run", "equation", "name"])
   for row in rows {
     equation = equation_cell(row.is_ahead, row.is_back)
-    writer.write_row(["{row.label}", "{row.distance}", "{row.step}", "{row.run}", equation, ""])
+    name = row.names.join("; ")
+    writer.write_row(["{row.label}", "{row.distance}", "{row.step}", "{row.run}", equation, name])
   }
 
   // Like each other answer, it gets its last line feed when it's printed.
   writer.take_text().trim_suffix("\n")
+}
+
+type BadStaking { problems: List<Problem>, file: PointsFile }
+
+fn staking_list(road: Road, interval: Feet, asked: StakeOptions) -> Text {
+  file = if asked.points is some(given) {
+    points_file.read(io.read(given.path()))
+  } else {
+    PointsFile {}
+  }
+
+  // The readable lines are converted even if others aren't, so that one run reports them all.
+  rows = staking.stake(road, interval, asked.from, asked.to, file.points) catch no_list {
+    fail BadStaking { problems: no_list.problems, file }
+  }
+
+  if not file.unreadable.is_empty() { fail BadStaking { problems: [], file } }
+  staking_csv(rows)
 }
 
 fn answer(options: Options) -> Text {
@@ -86,7 +109,7 @@ fn answer(options: Options) -> Text {
     :to_station(distance) => "{road.to_station(distance)}"
     :to_distance(station, region) => "{road.to_distance(read_label(station, region))}"
     :regions => region_table(road)
-    :stake(interval, asked) => staking_csv(staking.stake(road, interval, asked.from, asked.to))
+    :stake(interval, asked) => staking_list(road, interval, asked)
   }
 }
 
@@ -96,17 +119,27 @@ fn report(exit_code: u8, message: Str) -> u8 {
   exit_code
 }
 
-fn report_problems(problems: [Problem]) -> u8 {
-  var exit_code = exit_refused
+fn is_bad_input(problem: Problem) -> Bool {
+  match problem {
+    :interval_not_above_zero | :too_many_rows => true
+    :refused_from(_) | :refused_to(_) | :refused_point(_, _) => false
+  }
+}
+
+fn report_staking(problems: [Problem], file: PointsFile) -> u8 {
+  var bad_lines = copy file.unreadable
   for problem in problems {
-    io.print_error("stations: {problem}")
-    match problem {
-      :interval_not_above_zero | :too_many_rows => exit_code = exit_bad_input
-      :refused_from(_) | :refused_to(_) | :refused_point(_, _) => {}
+    if problem is :refused_point(index, refusal) {
+      bad_lines.push(BadLine { number: file.line_numbers[index], reason: "{refusal}" })
+    } else {
+      io.print_error("stations: {problem}")
     }
   }
 
-  exit_code
+  bad_lines.sort_by(line => line.number)
+  for line in bad_lines { io.print_error("line {line.number}: {line.reason}") }
+
+  if file.unreadable.size > 0 or problems.any(is_bad_input) { exit_bad_input } else { exit_refused }
 }
 
 fn main() -> u8 {
@@ -117,11 +150,9 @@ fn main() -> u8 {
       roads.Refusal(refusal) => report(exit_refused, "{refusal}")
       roads.OffRoad(off_road) => report(exit_refused, "{off_road}")
       roads.BadRoad(bad_road) => report(exit_bad_input, "{bad_road}")
-      staking.NoList(no_list) => report_problems(no_list.problems)
-      BadLabel(bad) => report(
-        exit_bad_input,
-        "\"{bad.written}\" isn't a station, such as 12+50, 12+50.25 or 12+50 R2",
-      )
+      BadLabel(bad) => report(exit_bad_input, points_file.not_a_station(bad.written))
+      io.Error(unread) => report(exit_bad_input, "{unread}")
+      BadStaking(bad) => report_staking(bad.problems, bad.file)
     }
   }
 

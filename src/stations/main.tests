@@ -1,8 +1,10 @@
 // These tests run the real main on a simulated machine.
-import server/scenarios { CommandResult, run_command }
+import server/scenarios { CommandResult, run_command, write_file }
 import /walk { Legs, NearZero, Plan, Stake, label_of, station_of }
 
 const sample_road = "--start 10+00 --length 4000 -e 20+00=25+00 -e 40+00=38+00"
+const not_a_station = "isn't a station, such as 12+50, 12+50.25 or 12+50 R2"
+const in_gap = "22+00.00 is in the gap left by equation 20+00.00=25+00.00"
 
 fn with_tool(scene: fn()) { scenarios.run(main, autostart: false, scene) }
 
@@ -232,18 +234,136 @@ test "an end of the stretch is refused just as to-distance refuses it" with scen
 
 test "a bad argument to stake exits with 2, even beside a refused station" with scenarios {
   not_above_zero = "the interval has to be above zero"
-  gap = "22+00.00 is in the gap left by equation 20+00.00=25+00.00"
   misfit = "must be a station with or without its region, such as 12+50 or 12+50 R2"
   with_tool(() => {
     expect ask("stake 0") == failed(2, not_above_zero)
     expect ask("stake -50") == failed(2, not_above_zero)
-    expect ask("stake 0 --to 22+00") == failed(2, "{not_above_zero}\nstations: {gap}")
+    expect ask("stake 0 --to 22+00") == failed(2, "{not_above_zero}\nstations: {in_gap}")
     expect ask("stake 0.005")
       == failed(2, "INTERVAL has to be a number with at most 2 decimal places (see --help)")
     expect ask("stake 50 --from 22+00 --to 12+5") == failed(2, "--to {misfit} (see --help)")
-    for name in ["--from", "--to"] {
+    for name in ["--from", "--to", "--points"] {
       expect ask("stake 50 {name} 12+00 {name} 12+00")
         == failed(2, "{name} was given twice (see --help)")
     }
+  })
+}
+
+fn ask_with_points(options: Str, contents: [u8]) -> CommandResult {
+  write_file("points.csv", contents)
+  ask("stake {options} --points points.csv")
+}
+
+test "named points get rows, however a spreadsheet ends their lines" with scenarios {
+  lines = [
+    `38+25 R3,"Culvert, 24"""`,
+    "39+10 R2, PC",
+    "12+50,Sign",
+    "",
+    "38+00 R3,Nail",
+    "39+10R2,Inlet",
+  ]
+  rows = [
+    "39+00.00 R2,2400.00,0.00,0.00,,",
+    "39+10.00 R2,2410.00,10.00,10.00,,PC; Inlet",
+    "40+00.00 R2,2500.00,90.00,100.00,BK,Nail",
+    "38+00.00 R3,2500.00,0.00,100.00,AH,Nail",
+    `38+25.00 R3,2525.00,25.00,125.00,,"Culvert, 24"""`,
+    "39+00.00 R3,2600.00,75.00,200.00,,",
+  ]
+
+  with_tool(() => {
+    for (mark, ending) in [("", "\n"), ("\u{feff}", "\r\n"), ("", "\r")] {
+      for last_ending in [ending, ""] {
+        file = "{mark}{lines.join(ending)}{last_ending}"
+        expect ask_with_points("100 --from '39+00 R2' --to '39+00 R3'", file)
+          == listed(rows.join("\n"))
+      }
+    }
+  })
+}
+
+test "padding is dropped from a points file, and the names are otherwise kept" with scenarios {
+  with_tool(() => {
+    for (file, cell) in [
+      ("", ""),
+      (",\n \n , ,\n 12+50 , Sign ,,\n", "Sign"),
+      ("\u{feff}\"12+50\", \" Pipe, east \" \n", `"Pipe, east"`),
+      ("12+50,\"Two\nlines\"\n", "\"Two\nlines\""),
+      ("12+50,Nail\n12+50 R1,Nail\n", "Nail; Nail"),
+      ("12+50,=Ø \u{fffd}\n", "=Ø \u{fffd}"),
+    ] {
+      expect ask_with_points("50 --from 12+50 --to 12+50", file)
+        == listed("12+50.00 R1,250.00,0.00,0.00,,{cell}")
+    }
+  })
+}
+
+fn reported(exit_code: u8, lines: [Str]) -> CommandResult {
+  CommandResult { exit_code, stderr: "{lines.join("\n")}\n" }
+}
+
+test "every bad line is reported, against the whole road" with scenarios {
+  stretch = "100 --from 30+00 --to '39+50 R2'"
+  file = "31+00,Sign\n39+00,Culvert\n\n22+00,Inlet\n"
+  refusals = """
+    line 2: 39+00.00 names 2 points, so it needs a region:
+      39+00.00 R2 at 2400.00 ft
+      39+00.00 R3 at 2600.00 ft
+    line 4: {in_gap}
+    """
+  with_tool(() => {
+    expect ask_with_points(stretch, file) == reported(1, [refusals])
+    expect ask_with_points(stretch, "{file}12+5,Nail\n")
+      == reported(2, [refusals, "line 5: \"12+5\" {not_a_station}"])
+  })
+}
+
+test "unreadable and refused lines are reported in the file's order" with scenarios {
+  text =
+    "Station,Name\n12+50,\"Two\nlines\"\n22+00,Inlet\n12+50\n12+50, \n,Sign\n12+50,Pipe, east\n"
+  with_tool(() => {
+    expect ask_with_points("50", concat([text, "12+50,", [0xd8], "\n22+00,Inlet\n"]))
+      == reported(2, [
+        "line 1: \"Station\" {not_a_station}",
+        "line 4: {in_gap}",
+        "line 5: 12+50.00 has no name",
+        "line 6: 12+50.00 has no name",
+        "line 7: \"\" {not_a_station}",
+        "line 8: it has more than a station and a name, so quote a name that has a comma",
+        "line 9: it isn't UTF-8 text",
+        "line 10: {in_gap}",
+      ])
+  })
+}
+
+test "broken quoting ends the report at its line" with scenarios {
+  with_tool(() => {
+    for (name, kind) in [
+      (`"Pipe`, csv.ErrorKind.unclosed_quote),
+      (`24" pipe`, csv.ErrorKind.bare_quote),
+      (`"Big" pipe`, csv.ErrorKind.text_after_quote),
+      ("\"Pipe\n12+75,\"Inlet\"", csv.ErrorKind.text_after_quote),
+    ] {
+      expect ask_with_points("50", "22+00,Inlet\n\n12+50,{name}\n13+00,Sign\n")
+        == reported(2, ["line 1: {in_gap}", "line 3: {kind.message()}"])
+    }
+  })
+}
+
+test "a refused end doesn't hide a bad line, or its exit code" with scenarios {
+  with_tool(() => {
+    expect ask_with_points("50 --to 22+00", "22+00,Inlet\n")
+      == reported(1, ["stations: {in_gap}", "line 1: {in_gap}"])
+    expect ask_with_points("50 --to 22+00", "12+50\n")
+      == reported(2, ["stations: {in_gap}", "line 1: 12+50.00 has no name"])
+  })
+}
+
+test "an unreadable line or file alone stops the list" with scenarios {
+  with_tool(() => {
+    expect ask_with_points("50", "12+50\n") == reported(2, ["line 1: 12+50.00 has no name"])
+    expect ask("stake 50 --points missing.csv")
+      == failed(2, "\"missing.csv\": no such file or folder")
   })
 }
