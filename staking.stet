@@ -4,6 +4,8 @@ pub module
 
 must not panic
 
+part lemmas/staking
+
 import ./roads { Refusal, Region, Road }
 import ./stations { Feet, Label }
 
@@ -50,6 +52,104 @@ pub NoList is Shown {
   fn text(self) -> Text { @problems.map(problem => "{problem}").join("\n") }
 }
 
+// Whether an end of the stretch is at `distance`, if it's given as `label` or left to `otherwise`.
+pub spec fn is_end(road: Road, label: Label?, otherwise: Feet, distance: Feet) -> Bool {
+  if label is some(given) { road.names(given, distance) } else { distance == otherwise }
+}
+
+// Where a row is: at a distance along the road, in `regions[index]`.
+pub data Place { index: Int, distance: Feet }
+
+pub spec fn Place.is_on(self, road: Road) -> Bool {
+  0 <= @index < road.regions.size
+    and road.regions[@index].begins_at <= @distance <= road.regions[@index].ends_at
+}
+
+pub spec fn Place.is_back(self, road: Road) -> Bool {
+  0 <= @index < road.regions.size - 1 and @distance == road.regions[@index].ends_at
+}
+
+pub spec fn Place.is_ahead(self, road: Road) -> Bool {
+  0 < @index < road.regions.size and @distance == road.regions[@index].begins_at
+}
+
+// Whether the station that a region has at `distance` is a whole multiple of `interval`.
+pub spec fn is_even(region: Region, interval: Feet, distance: Feet) -> Bool {
+  interval > 0
+    and (region.first.feet.units + distance.units - region.begins_at.units).floor_mod(
+      interval.units
+    ) == 0
+}
+
+// Whether a place is due a row, in the stretch between the distances `first` and `last`.
+pub spec fn Place.is_due(
+  self,
+  road: Road,
+  interval: Feet,
+  points: [NamedPoint],
+  first: Feet,
+  last: Feet,
+) -> Bool {
+  @is_on(road)
+    and (first <= @distance <= last or last <= @distance <= first)
+    and (@distance == first
+      or @distance == last
+      or is_even(road.regions[@index], interval, @distance)
+      or @is_back(road)
+      or @is_ahead(road)
+      or any point in points { road.names(point.label, @distance) })
+}
+
+// The order along the road, which goes by region at one point. No place is before itself.
+pub spec fn Place.is_before(self, other: Place) -> Bool {
+  @distance < other.distance or @distance == other.distance and @index < other.index
+}
+
+pub spec fn Row.place(self) -> Place {
+  Place { index: (@label.region else 0) - 1, distance: @distance }
+}
+
+// Whether the rows are just those that are due between the first and the last of them.
+pub spec fn has_due_rows(road: Road, interval: Feet, points: [NamedPoint], rows: [Row]) -> Bool {
+  rows.size > 0 and every place: Place {
+    place.is_due(road, interval, points, rows[0].distance, rows[rows.size - 1].distance)
+      == any row in rows { row.place() == place }
+  }
+}
+
+// Whether the rows go along the road, or in just the reverse order if they end further back.
+pub spec fn are_in_order(rows: [Row]) -> Bool {
+  every i in 0..rows.size {
+    every j in i + 1..rows.size {
+      if rows[0].distance <= rows[rows.size - 1].distance {
+        rows[i].place().is_before(rows[j].place())
+      } else {
+        rows[j].place().is_before(rows[i].place())
+      }
+    }
+  }
+}
+
+// Whether a row has the station and the equation marks of its place.
+pub spec fn Row.is_true(self, road: Road) -> Bool {
+  @label.region is not none
+    and road.names(@label, @distance)
+    and @is_back == @place().is_back(road)
+    and @is_ahead == @place().is_ahead(road)
+}
+
+pub spec fn names_at(road: Road, points: [NamedPoint], distance: Feet) -> [Name] {
+  points.filter(point => road.names(point.label, distance)).map(point => point.name)
+}
+
+// Whether each step is the length from the row before, and each run the length from the first.
+pub spec fn are_measured(rows: [Row]) -> Bool {
+  every i, row in rows {
+    row.step.units == (row.distance.units - rows[max(i - 1, 0)].distance.units).abs()
+      and row.run.units == (row.distance.units - rows[0].distance.units).abs()
+  }
+}
+
 // Returns the rows in the order that a crew meets them, walking from `from` to `to`. Those default
 // to the road's start and its end. Each of `points` has to convert, even if it's outside the
 // stretch.
@@ -60,6 +160,25 @@ pub fn stake(
   to: Label? = none,
   points: [NamedPoint] = [],
 ) -> List<Row> fails NoList {
+  // The list begins and ends where it was asked to.
+  claim if succeeds {
+    result.size > 0
+      and is_end(road, from, 0, result[0].distance)
+      and is_end(road, to, road.length, result[result.size - 1].distance)
+  }
+
+  claim if succeeds { has_due_rows(road, interval, points, result) }
+  claim if succeeds { are_in_order(result) }
+  claim if succeeds {
+    every row in result { row.is_true(road) }
+  }
+
+  claim if succeeds {
+    every row in result { row.names == names_at(road, points, row.distance) }
+  }
+
+  claim if succeeds { are_measured(result) }
+
   var problems = List<Problem>()
   if interval <= 0 { problems.push(:interval_not_above_zero) }
 
@@ -78,8 +197,17 @@ pub fn stake(
     named = located.names.keys().sorted()
     var places = find_places(road, interval, named, min(first, last), max(first, last))
     if places.size > max_rows { problems.push(:too_many_rows) }
-    if first > last { places.reverse() }
     if problems.is_empty() and located.problems.is_empty() {
+      proof {
+        wanted_is_due(road, interval, points, named, first, last)
+        places_reach_both_ends(road, interval, named, min(first, last), max(first, last), places)
+      }
+
+      if first > last { places.reverse() }
+      prove every place: Place {
+        place.is_due(road, interval, points, first, last) == places.has(place)
+      }
+
       return make_rows(road, places, located.names)
     }
   }
@@ -95,8 +223,22 @@ fn locate_end(road: Road, label: Label?, otherwise: Feet) -> Feet fails Refusal 
 data Located { names: Map<Feet, List<Name>>, problems: List<Problem> }
 
 fn locate_points(road: Road, points: [NamedPoint]) -> Located {
+  claim if result.problems.is_empty() {
+    every distance: Feet {
+      (result.names.get(distance) else []) == names_at(road, points, distance)
+        and result.names.has(distance) == any point in points { road.names(point.label, distance) }
+    }
+  }
+
   var names = Map<Feet, List<Name>>(), problems = List<Problem>()
   for index, point in points {
+    invariant if problems.is_empty() {
+      every at: Feet {
+        (names.get(at) else []) == names_at(road, points[..index], at)
+          and names.has(at) == any done in points[..index] { road.names(done.label, at) }
+      }
+    }
+
     distance = road.to_distance(point.label) catch refusal {
       problems.push(:refused_point(index, refusal))
       continue
@@ -108,12 +250,30 @@ fn locate_points(road: Road, points: [NamedPoint]) -> Located {
   Located { names, problems }
 }
 
-// Where a row is: at a distance along the road, in `regions[index]`.
-data Place { index: Int, distance: Feet }
+spec fn is_stop(region: Region, interval: Feet, named: [Feet], distance: Feet) -> Bool {
+  is_even(region, interval, distance) or named.has(distance)
+}
 
-spec fn is_on(road: Road, place: Place) -> Bool {
-  0 <= place.index < road.regions.size
-    and road.regions[place.index].begins_at <= place.distance <= road.regions[place.index].ends_at
+// `Place.is_due`, in the terms that `find_places` has.
+spec fn is_wanted(
+  road: Road,
+  interval: Feet,
+  named: [Feet],
+  low: Feet,
+  high: Feet,
+  place: Place,
+) -> Bool {
+  place.is_on(road)
+    and low <= place.distance <= high
+    and (place.distance == max(road.regions[place.index].begins_at, low)
+      or place.distance == min(road.regions[place.index].ends_at, high)
+      or is_stop(road.regions[place.index], interval, named, place.distance))
+}
+
+pub spec fn are_ascending(places: [Place]) -> Bool {
+  every i in 0..places.size {
+    every j in i + 1..places.size { places[i].is_before(places[j]) }
+  }
 }
 
 // Returns the places that are due from `low` to `high`, in order along the road. It stops once it
@@ -121,16 +281,50 @@ spec fn is_on(road: Road, place: Place) -> Bool {
 fn find_places(road: Road, interval: Feet, named: [Feet], low: Feet, high: Feet) -> List<Place> {
   proved require interval > 0 and named.is_sorted() and low <= high
 
-  claim every place in result { is_on(road, place) }
+  claim every place in result { is_wanted(road, interval, named, low, high, place) }
+  claim are_ascending(result)
+  claim if result.size <= max_rows {
+    every place: Place {
+      if is_wanted(road, interval, named, low, high, place) { result.has(place) }
+    }
+  }
 
   var places = List<Place>()
   for index, region in road.regions {
+    invariant places.size <= max_rows and are_ascending(places)
+    invariant every place in places {
+      is_wanted(road, interval, named, low, high, place)
+        and place.index < index
+        and place.distance <= road.regions[index - 1].ends_at
+    }
+
+    invariant every place: Place {
+      if place.index < index and is_wanted(road, interval, named, low, high, place) {
+        places.has(place)
+      }
+    }
+
     if region.ends_at < low or region.begins_at > high { continue }
 
     // Each end of this part of the region is an end of the stretch, or else is at an equation.
     var distance = max(region.begins_at, low)
     end = min(region.ends_at, high)
     loop {
+      invariant places.size <= max_rows and are_ascending(places)
+      invariant is_wanted(road, interval, named, low, high, Place { index, distance })
+      invariant every place in places {
+        is_wanted(road, interval, named, low, high, place)
+          and place.index <= index
+          and place.is_before(Place { index, distance })
+      }
+
+      invariant every place: Place {
+        if (place.index < index or place.index == index and place.distance < distance)
+            and is_wanted(road, interval, named, low, high, place) {
+          places.has(place)
+        }
+      }
+
       places.push(Place { index, distance })
       if places.size > max_rows { return places }
       if distance == end { break }
@@ -147,6 +341,10 @@ fn next_stop(region: Region, interval: Feet, named: [Feet], distance: Feet, end:
   proved require region.begins_at <= distance < end <= region.ends_at
 
   claim distance < result <= end
+  claim result == end or is_stop(region, interval, named, result)
+  claim every passed: Feet {
+    if distance < passed < result { not is_stop(region, interval, named, passed) }
+  }
 
   // This compares lengths, since the next multiple itself may be too large for Feet.
   past_multiple = Feet.units(region.station_at(distance).feet.units.floor_mod(interval.units))
@@ -157,7 +355,18 @@ fn next_stop(region: Region, interval: Feet, named: [Feet], distance: Feet, end:
 }
 
 fn make_rows(road: Road, places: [Place], names: Map<Feet, List<Name>>) -> List<Row> {
-  proved require every place in places { is_on(road, place) }
+  proved require every place in places { place.is_on(road) }
+
+  claim result.size == places.size and are_measured(result)
+  claim every place: Place {
+    places.has(place) == any row in result { row.place() == place }
+  }
+
+  claim every i, row in result {
+    row.place() == places[i]
+      and row.is_true(road)
+      and row.names == (names.get(row.distance) else [])
+  }
 
   var rows = List<Row>()
   for at, place in places {
@@ -181,4 +390,40 @@ fn length_between(one: Feet, other: Feet) -> Feet {
   proved require one >= 0 and other >= 0
 
   max(one, other) - min(one, other)
+}
+
+// A crew that reads a row's station off the list is sent to that row's distance.
+pub proof fn printed_row_converts(
+  road: Road,
+  interval: Feet,
+  from: Label?,
+  to: Label?,
+  points: [NamedPoint],
+  row: Row,
+) {
+  require stake(road, interval, from, to, points).has(row)
+
+  claim Label.read("{row.label}") is some(copied) and road.to_distance(copied) == row.distance
+
+  stations.label_reads_back(row.label)
+}
+
+// No step is negative, and they add up to the last run, which is the true length of the stretch.
+pub proof fn steps_add_up(
+  road: Road,
+  interval: Feet,
+  from: Label?,
+  to: Label?,
+  points: [NamedPoint],
+  rows: [Row],
+) {
+  require stake(road, interval, from, to, points) == rows
+
+  spec start = if from is some(label) { road.to_distance(label).units } else { 0 }
+  spec finish = if to is some(label) { road.to_distance(label).units } else { road.length.units }
+  claim every row in rows { row.step >= 0 and row.run >= 0 }
+  claim rows.sum(row => row.step.units) == rows[rows.size - 1].run.units
+  claim rows[rows.size - 1].run.units == (finish - start).abs()
+
+  run_is_sum_of_steps(rows, rows.size)
 }
