@@ -150,6 +150,64 @@ pub spec fn are_measured(rows: [Row]) -> Bool {
   }
 }
 
+// Whether a label names just one point, so that `to_distance` accepts it.
+pub spec fn converts(road: Road, label: Label) -> Bool {
+  any distance: Feet {
+    road.names(label, distance) and every other: Feet {
+      if road.names(label, other) { other == distance }
+    }
+  }
+}
+
+pub spec fn is_refused(road: Road, label: Label?, refusal: Refusal) -> Bool {
+  label is some(given) and not converts(road, given) and road.is_reason(given, refusal)
+}
+
+// Whether over a million different places are due between the distances `first` and `last`.
+pub spec fn is_too_long(
+  road: Road,
+  interval: Feet,
+  points: [NamedPoint],
+  first: Feet,
+  last: Feet,
+) -> Bool {
+  any places: [Place] {
+    places.size > 1_000_000
+      and are_ascending(places)
+      and every place in places { place.is_due(road, interval, points, first, last) }
+  }
+}
+
+pub spec fn Problem.is_true(
+  self,
+  road: Road,
+  interval: Feet,
+  from: Label?,
+  to: Label?,
+  points: [NamedPoint],
+) -> Bool {
+  match self {
+    :interval_not_above_zero => interval <= 0
+    :refused_from(refusal) => is_refused(road, from, refusal)
+    :refused_to(refusal) => is_refused(road, to, refusal)
+    :refused_point(index, refusal) =>
+      0 <= index < points.size and is_refused(road, points[index].label, refusal)
+    :too_many_rows => any first: Feet, last: Feet {
+      is_end(road, from, 0, first)
+        and is_end(road, to, road.length, last)
+        and is_too_long(road, interval, points, first, last)
+    }
+  }
+}
+
+// Whether each point that doesn't convert is among the problems.
+pub spec fn has_bad_points(road: Road, points: [NamedPoint], problems: [Problem]) -> Bool {
+  every i, point in points {
+    converts(road, point.label)
+      or any problem in problems { problem is :refused_point(index, _) and index == i }
+  }
+}
+
 // Returns the rows in the order that a crew meets them, walking from `from` to `to`. Those default
 // to the road's start and its end. Each of `points` has to convert, even if it's outside the
 // stretch.
@@ -179,6 +237,20 @@ pub fn stake(
 
   claim if succeeds { are_measured(result) }
 
+  // No list rests on a guess, and none is refused without a true reason.
+  claim if succeeds { interval > 0 and result.size <= 1_000_000 }
+  claim if succeeds and from is some(label) { converts(road, label) }
+  claim if succeeds and to is some(label) { converts(road, label) }
+  claim if succeeds {
+    every point in points { converts(road, point.label) }
+  }
+
+  claim if fails NoList(no_list) {
+    no_list.problems.size > 0
+      and has_bad_points(road, points, no_list.problems)
+      and every problem in no_list.problems { problem.is_true(road, interval, from, to, points) }
+  }
+
   var problems = List<Problem>()
   if interval <= 0 { problems.push(:interval_not_above_zero) }
 
@@ -196,7 +268,11 @@ pub fn stake(
   if interval > 0 and start is some(first) and finish is some(last) {
     named = located.names.keys().sorted()
     var places = find_places(road, interval, named, min(first, last), max(first, last))
-    if places.size > max_rows { problems.push(:too_many_rows) }
+    if places.size > max_rows {
+      proof wanted_are_too_many(road, interval, points, named, first, last, places)
+      problems.push(:too_many_rows)
+    }
+
     if problems.is_empty() and located.problems.is_empty() {
       proof {
         wanted_is_due(road, interval, points, named, first, last)
@@ -216,6 +292,10 @@ pub fn stake(
 }
 
 fn locate_end(road: Road, label: Label?, otherwise: Feet) -> Feet fails Refusal {
+  claim if succeeds { is_end(road, label, otherwise, result) }
+  claim if succeeds and label is some(given) { converts(road, given) }
+  claim if fails Refusal(refusal) { is_refused(road, label, refusal) }
+
   road.to_distance(label else return otherwise)
 }
 
@@ -223,6 +303,17 @@ fn locate_end(road: Road, label: Label?, otherwise: Feet) -> Feet fails Refusal 
 data Located { names: Map<Feet, List<Name>>, problems: List<Problem> }
 
 fn locate_points(road: Road, points: [NamedPoint]) -> Located {
+  claim has_bad_points(road, points, result.problems)
+  claim every problem in result.problems {
+    problem is :refused_point(index, refusal)
+      and 0 <= index < points.size
+      and is_refused(road, points[index].label, refusal)
+  }
+
+  claim every distance, _ in result.names {
+    any point in points { road.names(point.label, distance) }
+  }
+
   claim if result.problems.is_empty() {
     every distance: Feet {
       (result.names.get(distance) else []) == names_at(road, points, distance)
@@ -232,6 +323,7 @@ fn locate_points(road: Road, points: [NamedPoint]) -> Located {
 
   var names = Map<Feet, List<Name>>(), problems = List<Problem>()
   for index, point in points {
+    invariant has_bad_points(road, points[..index], problems)
     invariant if problems.is_empty() {
       every at: Feet {
         (names.get(at) else []) == names_at(road, points[..index], at)

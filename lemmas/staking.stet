@@ -62,3 +62,27 @@ proof fn run_is_sum_of_steps(rows: [Row], count: Int) {
 
   if count > 1 { run_is_sum_of_steps(rows, count - 1) }
 }
+
+proof fn wanted_are_too_many(
+  road: Road,
+  interval: Feet,
+  points: [NamedPoint],
+  named: [Feet],
+  first: Feet,
+  last: Feet,
+  places: [Place],
+) {
+  require 0 <= first <= road.length and 0 <= last <= road.length
+  require every distance in named {
+    any point in points { road.names(point.label, distance) }
+  }
+
+  require places.size > 1_000_000 and are_ascending(places)
+  require every place in places {
+    is_wanted(road, interval, named, min(first, last), max(first, last), place)
+  }
+
+  claim is_too_long(road, interval, points, first, last)
+
+  prove every place in places { place.is_due(road, interval, points, first, last) }
+}
