@@ -292,10 +292,16 @@ pub fn stake(
 }
 
 fn locate_end(road: Road, label: Label?, otherwise: Feet) -> Feet fails Refusal {
-  claim if succeeds { is_end(road, label, otherwise, result) }
+  proved require 0 <= otherwise <= road.length
+
+  claim if succeeds {
+    is_end(road, label, otherwise, result) and 0 <= result <= road.length
+  }
+
   claim if succeeds and label is some(given) { converts(road, given) }
   claim if fails Refusal(refusal) { is_refused(road, label, refusal) }
 
+  proof regions_end_within_road(road, 0)
   road.to_distance(label else return otherwise)
 }
 

@@ -2,6 +2,16 @@
 
 part of staking
 
+proof fn regions_end_within_road(road: Road, index: Int) {
+  require 0 <= index < road.regions.size
+
+  decreases road.regions.size - index
+
+  claim every i in index..road.regions.size { road.regions[i].ends_at <= road.length }
+
+  if index + 1 < road.regions.size { regions_end_within_road(road, index + 1) }
+}
+
 // The index of a region that has `distance`, looking back from `regions[index]`.
 spec fn region_with(road: Road, distance: Feet, index: Int) -> Int {
   claim if 0 <= index < road.regions.size and 0 <= distance <= road.regions[index].ends_at {
