@@ -45,4 +45,6 @@
 - A points file is UTF-8, and a line that isn't is unreadable. Its lines may end in LF, CR LF or CR.
   Tabs and line breaks at the ends of a cell are dropped like spaces, and so are spaces around its
   quotes. A quote inside a cell that isn't quoted is broken quoting.
+- A lone CR ends a line only if the file's first line ends that way, and is otherwise read as a
+  space. Inside quotes it's kept, and doesn't count toward `line N`.
 - A name that's given twice for one point is listed twice.

@@ -351,6 +351,15 @@ test "broken quoting ends the report at its line" with scenarios {
   })
 }
 
+test "a lone CR ends a line only if the first line ends that way" with scenarios {
+  with_tool(() => {
+    expect ask_with_points("50", "12+50,\"Two\rlines\"\r\r22+00,Inlet\r")
+      == reported(1, ["line 3: {in_gap}"])
+    expect ask_with_points("50 --from 12+50 --to 12+50", "12+50,\"A\rB\"\n12+50,Big\rpipe\n")
+      == listed("12+50.00 R1,250.00,0.00,0.00,,\"A\rB; Big pipe\"")
+  })
+}
+
 test "a refused end doesn't hide a bad line, or its exit code" with scenarios {
   with_tool(() => {
     expect ask_with_points("50 --to 22+00", "22+00,Inlet\n")
