@@ -1,6 +1,7 @@
 // Uses each call, field and failure that the library offers. These imports are by name, so this
 // file sees only what another project would, and stops compiling if any of it is out of reach.
 import roads { BadRoad, Candidate, Equation, OffRoad, Refusal, Region, Road }
+import staking { NamedPoint, NoList, Problem, Row }
 import stations { Feet, Label, RegionNumber, Station }
 
 fn station(feet: Feet) -> Station { Station { feet } }
@@ -57,4 +58,37 @@ test "a caller gets the details of each other refusal" {
   expect sample_road().to_station(4001) fails OffRoad { distance: 4001, length: 4000 }
   expect Road(station(1000), 999, [gap()]) fails BadRoad(reason)
     and reason == :equation_past_end(gap())
+}
+
+test "a caller gets a staking list, from values in place of a file" {
+  points = [NamedPoint { label: label(3800, 3), name: "Nail" }]
+  rows = staking.stake(sample_road(), 100, from: label(3950, 2), to: label(3850, 3), points: points)
+
+  expect rows.map(row => row.label)
+    == [label(3950, 2), label(4000, 2), label(3800, 3), label(3850, 3)]
+  expect rows[2] == Row {
+    label: label(3800, 3),
+    distance: 2500,
+    step: 0,
+    run: 50,
+    is_back: false,
+    is_ahead: true,
+    names: ["Nail"],
+  }
+}
+
+test "a caller gets each problem that stops a staking list" {
+  points = [NamedPoint { label: label(2200), name: "Inlet" }]
+  problems: List<Problem> = [
+    :interval_not_above_zero,
+    :refused_point(0, :in_gap(station(2200), gap())),
+  ]
+
+  message = """
+    the interval has to be above zero
+    22+00.00 is in the gap left by equation 20+00.00=25+00.00
+    """
+  expect staking.stake(sample_road(), 0, points: points) fails NoList(no_list)
+    and no_list.problems == problems
+    and "{no_list}" == message
 }
