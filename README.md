@@ -2,7 +2,8 @@
 
 A Stet library, with a small command, that converts between true distance along a road and its
 surveyed stations, across equations that skip or repeat numbers. It never guesses: a station that
-names several points needs its region, and one that names none is refused.
+names several points needs its region, and one that names none is refused. It also makes the
+staking list for a stretch of road.
 
 ## Notation
 - A **distance** is in feet from the road's start. All numbers are exact to 0.01 ft, and a finer one
@@ -12,6 +13,12 @@ names several points needs its region, and one that names none is refused.
 - The **regions** between equations are R1, R2 and so on, written as in `12+50 R2` or `12+50R2`.
 - The point at an equation has both its back and its ahead station. Either converts to its distance,
   and the distance converts to the ahead one.
+
+## Limits
+- **Stations only count up.** Within a region, they can't fall as the road goes on.
+- **Regions are renumbered when an equation is added.** A label that was written before then may be
+  refused, or may name another point.
+- A staking list has at most 1,000,000 rows.
 
 ## The command
 Build it with `stet build src/stations/main.stet -o tmp/stations`. This road has a gap, and then an
@@ -41,9 +48,38 @@ stations: 22+00.00 is in the gap left by equation 20+00.00=25+00.00
 It exits with 1 if it refuses a conversion, and with 2 if it can't read an argument or the road
 can't exist.
 
+### A staking list
+`stake INTERVAL [--from STATION] [--to STATION] [--points FILE]` prints the stakes of a stretch as
+CSV. There's a row for each end, each station that's a multiple of INTERVAL feet, both stations of
+each equation, and each named point. The ends default to the road's start and its end. If `--from`
+is further along than `--to`, the rows come in reverse, for a crew that's walking back.
+
+```console
+$ cat points.csv
+38+25 R3,"Culvert, 24"""
+39+10 R2,PC
+39+10 R2,Inlet
+$ stations stake 100 --from "39+00 R2" --to "39+00 R3" --points points.csv
+station,distance,step,run,equation,name
+39+00.00 R2,2400.00,0.00,0.00,,
+39+10.00 R2,2410.00,10.00,10.00,,PC; Inlet
+40+00.00 R2,2500.00,90.00,100.00,BK,
+38+00.00 R3,2500.00,0.00,100.00,AH,
+38+25.00 R3,2525.00,25.00,125.00,,"Culvert, 24"""
+39+00.00 R3,2600.00,75.00,200.00,,
+```
+
+`distance` is from the road's start, `step` from the row before, and `run` from the first row.
+`equation` is `BK` for a back station, `AH` for an ahead one, and `AH BK` for one that's both.
+
+FILE has no heading, and its lines may be in any order. Each station has to convert against the
+whole road, and those outside the stretch are then left out. A failure prints no list, and reports
+each bad line as `line N: ` and the reason. It exits with 2 for anything unreadable, a repeated
+option, an INTERVAL that isn't above zero or a list that's too long, and otherwise with 1.
+
 ## The library
-stations.stet has the notation, and roads.stet has the conversions. To use them in your own project,
-run `stet add DIR survey/stations` there, where DIR is this folder:
+stations.stet has the notation, roads.stet the conversions, and staking.stet the staking list. To use
+them in your own project, run `stet add DIR survey/stations` there, where DIR is this folder:
 
 ```stet
 import survey/stations { Label, Station }
@@ -69,6 +105,7 @@ fn main() {
 | `road.to_station(distance)` | a `Label`, always with its region | `OffRoad` |
 | `road.to_distance(label)` | the distance | `Refusal` |
 | `road.candidates(station)` | each point that the station names | |
+| `staking.stake(road, interval, from, to, points)` | a list of `Row`s. The last three arguments are optional | `NoList`, with each `Problem` |
 | `Station.read`, `Label.read`, `Equation.read` | the value of a text, or none | |
 
 ## What's proved, and what's tested
@@ -96,6 +133,18 @@ Proved about the conversions, for every input to the library:
   it's beyond, the range of its region, or the first equation that a road doesn't reach.
 - No call of the library's functions panics.
 
+Proved about the library's staking list, for every road and request:
+- It begins and ends at the points that were asked for. It has every row that's due, once and in
+  order, and no other. Walking back reverses that order.
+- Each row's station, as printed, converts back to that row's distance.
+- Each step is the true length from the row before, and each run from the first row. None is
+  negative. The steps add up to the last run, which is the true length between the stretch's ends.
+- A row is marked as back or ahead exactly when it's that station of an equation. It has just the
+  names of its point, in the order that they were given.
+- A list is made exactly when the interval is above zero, both ends and every named point convert,
+  and at most 1,000,000 rows are due. Otherwise each problem that's given is true, and every named
+  point that doesn't convert is among them.
+
 The proofs stop at the library's values and texts, and assume the claims of Stet's standard library,
 which reads and prints plain numbers of feet. Their lemmas are in lemmas/.
 
@@ -103,11 +152,16 @@ Only tested:
 - That each message, other than the list of candidates, words its reason and details correctly.
 - That a station prints with two decimals and no extra zeros in front, and a label with a space.
 - Which region a candidate gets when its station is the same on both sides of an equation.
+- That a refused staking list gives its other problems too, and gives them all in order.
+- That a short stretch of a very long road is quick, and so is refusing a list that's too long.
 - The command: its arguments, its table of regions, its exit codes, and that it prints the library's
-  answers and messages unchanged.
+  answers and messages unchanged. That includes reading a points file, reporting its bad lines and
+  writing a list as CSV.
 - That another project can add the library, and use each call in the table above.
 
 The tests compare the library and the command with a model that walks the road and stakes every
-station. They have to agree on each answer, and on why a station or a road is refused.
+station. They have to agree on each answer, and on why a station or a road is refused. The
+library's staking lists are compared with that walk too.
 
-Checked at run time: a `Region` or a region number that you build yourself has to be a valid one.
+Checked at run time: a `Region` or a region number that you build yourself has to be a valid one, and
+a point's `Name` can't be empty.
