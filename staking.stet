@@ -301,6 +301,7 @@ fn locate_end(road: Road, label: Label?, otherwise: Feet) -> Feet fails Refusal 
   claim if succeeds and label is some(given) { converts(road, given) }
   claim if fails Refusal(refusal) { is_refused(road, label, refusal) }
 
+  // The point is in some region, and no region ends beyond the road.
   proof regions_end_within_road(road, 0)
   road.to_distance(label else return otherwise)
 }
@@ -396,6 +397,7 @@ fn find_places(road: Road, interval: Feet, named: [Feet], low: Feet, high: Feet)
         and place.distance <= road.regions[index - 1].ends_at
     }
 
+    // No place in an earlier region was missed.
     invariant every place: Place {
       if place.index < index and is_wanted(road, interval, named, low, high, place) {
         places.has(place)
@@ -408,8 +410,10 @@ fn find_places(road: Road, interval: Feet, named: [Feet], low: Feet, high: Feet)
     var distance = max(region.begins_at, low)
     end = min(region.ends_at, high)
     loop {
-      invariant places.size <= max_rows and are_ascending(places)
+      // The place that's about to be added is due.
       invariant is_wanted(road, interval, named, low, high, Place { index, distance })
+
+      // So is each one that's been added, and they all come before it.
       invariant every place in places {
         is_wanted(road, interval, named, low, high, place)
           and place.index <= index

@@ -93,6 +93,4 @@ proof fn wanted_are_too_many(
   }
 
   claim is_too_long(road, interval, points, first, last)
-
-  prove every place in places { place.is_due(road, interval, points, first, last) }
 }

@@ -37,6 +37,7 @@ proof fn hundredths_are_read_exactly(digits: [u8], hundredths: Int) {
   claim (read_hundredths(digits) == hundredths)
     == (digits.size > 0 and are_digits(digits) and are_hundredths(digits, hundredths))
 
+  // This is why it's right to refuse any further digit that isn't 0.
   if digits.size >= 2 and are_digits(digits) { only_zeros_are_exact(digits, hundredths) }
 }
 
