@@ -1,18 +1,17 @@
 # Notes
 
 ## Open questions
-- **Is a row of empty cells in a points file a blank line?** Here it is, since a spreadsheet saves
-  an empty row as `,`. Empty cells after the name are ignored for the same reason. A third cell with
-  text in it makes the line unreadable, since it may be the rest of a name that wasn't quoted.
-- **Should a staking list be safe to open in a spreadsheet?** The ticket has cells quoted only where
-  CSV needs it, so nothing else is done to them. A spreadsheet may take a negative station, or a
-  name that begins with `=`, for a formula.
+- **What does a mark mean when several equations span its station?** The ticket speaks of just one.
+  Here the station names a point for each of them whose region on the marked side has it, and rules
+  1 to 3 then apply. So it's refused if that makes several points, and the refusal lists just those.
+  It's accepted if that makes one, even though another of the equations has no such point.
 
 ## Rules that must always hold
 1. **A crew is never sent to a guess.** A station that names more than one point is refused unless
-   it has a region, and the refusal lists every one of those points.
+   it has a region, or a mark that leaves just one. The refusal lists every point that's left.
 2. **A station that isn't on the road is refused,** whether it's in a gap, beyond an end, or outside
-   the region that's written with it. So is a distance beyond an end.
+   the region that's written with it. So is a marked station that names no point, and a distance
+   beyond an end.
 3. **A station that names just one point is accepted,** and gives that point.
 4. **A distance comes back unchanged** from its labeled station, even exactly at an equation.
 5. **The stations are the ones on the plans.** They begin at the starting station, advance a foot
@@ -23,6 +22,10 @@
    multiple of the interval, at both stations of each equation, and at each named point.
 8. **Each row's station, as printed, converts back to that row's distance.**
 9. **The steps add up to the last run,** which is the true length between the stretch's ends.
+10. **A marked station gives the same answer as that station with the region that its mark stands
+    for.** That's the region just behind (`BK`) or just ahead of (`AH`) the equation that spans it.
+    An equation spans its two stations and all those between them.
+11. **Marks change no answer for a station that has none.** Answers are always written with regions.
 
 ## Other rules
 - A station has exactly two digits of feet after its `+`. `12+5`, `1+250` and a bare `1250` are
@@ -32,7 +35,9 @@
 - A station's points are counted over the whole road. So a station that one equation skips
   needs no region if just one other region uses it, and nor does the station of `20+00=20+00`. A
   list of candidates gives that point once, with the region behind it. A staking list has both rows.
-- A wrong region is refused, even if the station alone would name just one point.
+- A wrong region or mark is refused, even if the station alone would name just one point.
+- If equations span a marked station but it names no point, it's refused just as it would be with
+  the region on the marked side of the first of them along the road.
 - After a jump backward, a refused station may be in several gaps, or beyond an end as well. The
   refusal names the first such gap along the road, or else the start, or else the end.
 - The command refuses a second `--start` or `--length`, even one with the same value.
@@ -45,6 +50,8 @@
 - A points file is UTF-8, and a line that isn't is unreadable. Its lines may end in LF, CR LF or CR.
   Tabs and line breaks at the ends of a cell are dropped like spaces, and so are spaces around its
   quotes. A quote inside a cell that isn't quoted is broken quoting.
+- A row of empty cells in a points file is a blank line, and empty cells after the name are ignored.
+  A third cell with text makes its line unreadable.
 - A lone CR ends a line only if the file's first line ends that way, and is otherwise read as a
   space. Inside quotes it's kept, and doesn't count toward `line N`.
 - A name that's given twice for one point is listed twice.
