@@ -72,10 +72,15 @@ station,distance,step,run,equation,name
 `distance` is from the road's start, `step` from the row before, and `run` from the first row.
 `equation` is `BK` for a back station, `AH` for an ahead one, and `AH BK` for one that's both.
 
-FILE has no heading, and its lines may be in any order. Each station has to convert against the
-whole road, and those outside the stretch are then left out. A failure prints no list, and reports
-each bad line as `line N: ` and the reason. It exits with 2 for anything unreadable, a repeated
-option, an INTERVAL that isn't above zero or a list that's too long, and otherwise with 1.
+Cells are quoted where CSV needs it, and nothing else is done to them. So have a spreadsheet import
+the `station` and `name` columns as text, or it may take a negative station, or a name that begins
+with `=`, for a formula.
+
+FILE has to be UTF-8. It has no heading, and its lines may be in any order. Each station has to
+convert against the whole road, and those outside the stretch are then left out. A failure prints no
+list, and reports each bad line as `line N: ` and the reason. It exits with 2 for anything
+unreadable, a repeated option, an INTERVAL that isn't above zero or a list that's too long, and
+otherwise with 1.
 
 ## The library
 stations.stet has the notation, roads.stet the conversions, and staking.stet the staking list. To use
