@@ -6,7 +6,7 @@ must not panic
 
 part lemmas/roads
 
-import ./stations { Feet, Label, RegionNumber, Station, spells_station }
+import ./stations { Feet, Label, Mark, RegionNumber, Station, spells_station }
 
 // One point, which is reached as station `back` and is left as station `ahead`.
 pub data Equation { back: Station, ahead: Station }
@@ -364,8 +364,9 @@ pub fn Road.to_distance(self, label: Label) -> Feet fails Refusal {
   candidates[0].distance
 }
 
-// Returns each point that a station names, once, in order along the road.
-pub fn Road.candidates(self, station: Station) -> List<Candidate> {
+// Returns each point that a station names, once, in order along the road. A mark leaves just those
+// that are on its side of an equation that spans the station.
+pub fn Road.candidates(self, station: Station, mark: Mark? = none) -> List<Candidate> {
   claim every candidate in result {
     candidate.label.station == station
       and candidate.label.region is not none
@@ -384,6 +385,7 @@ pub fn Road.candidates(self, station: Station) -> List<Candidate> {
       or index > 0 and found[found.size - 1].distance <= @regions[index - 1].ends_at
 
     distance = region.distance_to(station) else continue
+    if mark is some(side) and not @is_marked_region(index, station, side) { continue }
 
     // An equation such as 20+00=20+00 puts a station in two regions, but at just one point.
     if found.last()?.distance == distance { continue }
@@ -398,6 +400,26 @@ fn Region.distance_to(self, station: Station) -> Feet? {
   @begins_at + (station.feet - @first.feet)
 }
 
+// Whether `regions[index]` is on the marked side of an equation that spans a station.
+fn Road.is_marked_region(self, index: Int, station: Station, mark: Mark) -> Bool {
+  proved require 0 <= index < @regions.size
+
+  match mark {
+    :back => index + 1 < @regions.size and @equation_before(index + 1).spans(station)
+    :ahead => index > 0 and @equation_before(index).spans(station)
+  }
+}
+
+fn Road.equation_before(self, index: Int) -> Equation {
+  proved require 0 < index < @regions.size
+
+  Equation { back: @regions[index - 1].last, ahead: @regions[index].first }
+}
+
+fn Equation.spans(self, station: Station) -> Bool {
+  min(@back.feet, @ahead.feet) <= station.feet <= max(@back.feet, @ahead.feet)
+}
+
 // Explains a station that's in no region. Gaps come first, because after a long jump backward a
 // gap's stations may also be above the road's last one.
 fn Road.why_missing(self, station: Station) -> Refusal {
@@ -409,7 +431,7 @@ fn Road.why_missing(self, station: Station) -> Refusal {
     // No region has the station, so the numbering can only get above it by a gap.
     invariant station.feet < @regions[0].first.feet or station.feet > @regions[index - 1].last.feet
 
-    equation = Equation { back: @regions[index - 1].last, ahead: @regions[index].first }
+    equation = @equation_before(index)
     if equation.back.feet < station.feet < equation.ahead.feet { return :in_gap(station, equation) }
   }
 

@@ -177,3 +177,24 @@ test "of several true reasons, the first gap is given, and then the start" {
   expect answer(backward, "4+00.01") == "4+00.01 is before the road's start at 10+00.00"
   expect answer(backward, "2+00") == "2+00.00 is in the gap left by equation 1+00.00=3+00.00"
 }
+
+// Three regions have 9+00, and both equations span it.
+fn twice_overlapped() -> Road { road_of("0+00", 1600, "10+00=8+00 11+00=8+50") }
+
+fn points_of(road: Road, text: Str, mark: Mark) -> List<Text> {
+  road.candidates(station(text), mark).map(it => "{it.label} at {it.distance}")
+}
+
+test "a mark leaves the point on its side of the equation that spans the station" {
+  road = sample_road()
+  expect points_of(road, "39+00", :back) == ["39+00.00 R2 at 2400.00"]
+  expect points_of(road, "39+00", :ahead) == ["39+00.00 R3 at 2600.00"]
+  expect points_of(road, "20+00", :back) == ["20+00.00 R1 at 1000.00"]
+  expect points_of(road, each("20+00", "22+00", "12+50", "40+00.01"), :ahead).is_empty()
+}
+
+test "a mark leaves a point for each equation that spans the station" {
+  road = twice_overlapped()
+  expect points_of(road, "9+00", :back) == ["9+00.00 R1 at 900.00", "9+00.00 R2 at 1100.00"]
+  expect points_of(road, "9+00", :ahead) == ["9+00.00 R2 at 1100.00", "9+00.00 R3 at 1350.00"]
+}

@@ -16,6 +16,9 @@ pub data Station { feet: Feet }
 // A region's place along the road, counted from 1. The second region is named R2.
 pub type RegionNumber = Int where it >= 1
 
+// The side of an equation that a station is on. Plans write BK for back, and AH for ahead.
+pub type Mark = back | ahead
+
 // A station as it's written, with or without the region that it's in.
 pub data Label { station: Station, region: RegionNumber? = none }
 
