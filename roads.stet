@@ -79,10 +79,28 @@ pub spec fn Region.has(self, station: Station, distance: Feet) -> Bool {
   @begins_at <= distance <= @ends_at and station.feet - @first.feet == distance - @begins_at
 }
 
+// Whether the equation that begins `regions[index]` spans a station.
+pub spec fn Road.spans(self, index: Int, station: Station) -> Bool {
+  0 < index < @regions.size
+    and (@regions[index - 1].last.feet <= station.feet <= @regions[index].first.feet
+      or @regions[index].first.feet <= station.feet <= @regions[index - 1].last.feet)
+}
+
+// Whether a mark on a station stands for `regions[index]`: the region just behind an equation that
+// spans the station, or the one just ahead.
+pub spec fn Road.stands_for(self, station: Station, mark: Mark, index: Int) -> Bool {
+  match mark {
+    :back => @spans(index + 1, station)
+    :ahead => @spans(index, station)
+  }
+}
+
 // Whether a label names the point at `distance`. One with no region may name several.
 pub spec fn Road.names(self, label: Label, distance: Feet) -> Bool {
   any i in 0..@regions.size {
-    (label.region is none or label.region == i + 1) and @regions[i].has(label.station, distance)
+    (label.region is none or label.region == i + 1)
+      and (if label.mark is some(mark) { @stands_for(label.station, mark, i) } else { true })
+      and @regions[i].has(label.station, distance)
   }
 }
 
@@ -252,35 +270,40 @@ pub type Refusal =
   | past_end(station: Station, end: Station)
   | outside_region(station: Station, number: RegionNumber, region: Region)
   | no_such_region(number: RegionNumber, last: RegionNumber)
+  | not_spanned(station: Station, mark: Mark)
+  | ambiguous_mark(station: Station, mark: Mark, candidates: List<Candidate>)
 
 pub Refusal is Shown {
   fn text(self) -> Text {
     match self {
-      :ambiguous(station, candidates) => list_candidates(station, candidates)
+      :ambiguous(station, candidates) => list_candidates(Label { station }, candidates)
       :in_gap(station, equation) => "{station} is in the gap left by equation {equation}"
       :before_start(station, start) => "{station} is before the road's start at {start}"
       :past_end(station, end) => "{station} is past the road's end at {end}"
       :outside_region(station, number, region) =>
         "{station} isn't in R{number}, which runs from {region.first} to {region.last}"
       :no_such_region(number, last) => "there's no R{number}: the road ends in R{last}"
+      :not_spanned(station, mark) => "no equation spans {station}, so it can't be marked {mark}"
+      :ambiguous_mark(station, mark, candidates) =>
+        list_candidates(Label { station, mark }, candidates)
     }
   }
 }
 
 // Whether a message has a heading, then a line for each candidate in order, and nothing else.
-pub spec fn lists(message: [u8], station: Station, candidates: [Candidate]) -> Bool {
+pub spec fn lists(message: [u8], label: Label, candidates: [Candidate]) -> Bool {
   lines = message.parts('\n')
   lines.size == candidates.size + 1
-    and lines[0] == "{station} names {candidates.size} points, so it needs a region:"
+    and lines[0] == "{label} names {candidates.size} points, so it needs a region:"
     and every i, candidate in candidates {
       lines[i + 1] == "  {candidate.label} at {candidate.distance} ft"
     }
 }
 
-fn list_candidates(station: Station, candidates: [Candidate]) -> Text {
-  claim lists(result, station, candidates)
+fn list_candidates(label: Label, candidates: [Candidate]) -> Text {
+  claim lists(result, label, candidates)
 
-  heading = "{station} names {candidates.size} points, so it needs a region:"
+  heading = "{label} names {candidates.size} points, so it needs a region:"
   lines = candidates.map(candidate => "\n  {candidate.label} at {candidate.distance} ft")
   proof {
     prove every i, candidate in candidates {
@@ -300,6 +323,13 @@ fn list_candidates(station: Station, candidates: [Candidate]) -> Text {
 pub spec fn Road.skips(self, index: Int, station: Station) -> Bool {
   0 < index < @regions.size
     and @regions[index - 1].last.feet < station.feet < @regions[index].first.feet
+}
+
+// Whether a region is the one that's written in a label, or the first that its mark stands for.
+pub spec fn Road.is_first_region_of(self, label: Label, number: Int) -> Bool {
+  mark = label.mark else return label.region is some(written) and written == number
+  @stands_for(label.station, mark, number - 1)
+    and every earlier in 0..number - 1 { not @stands_for(label.station, mark, earlier) }
 }
 
 // Whether a refusal is true of a label on this road, in each detail that it gives. If several
@@ -324,11 +354,16 @@ pub spec fn Road.is_reason(self, label: Label, refusal: Refusal) -> Bool {
       and station.feet > end.feet
       and station.feet >= @regions[0].first.feet
       and is_in_no_gap
-    :outside_region(station, number, region) => label == Label { station, region: number }
+    :outside_region(station, number, region) => label.station == station
+      and @is_first_region_of(label, number)
       and @regions.get(number - 1) == region
       and not region.first.feet <= station.feet <= region.last.feet
     :no_such_region(number, last) =>
       label.region == number and last == @regions.size and number > last
+    :not_spanned(station, mark) => label == Label { station, mark }
+      and every i in 1..@regions.size { not @spans(i, station) }
+    :ambiguous_mark(station, mark, listed) =>
+      label == Label { station, mark } and listed.size > 1 and listed == @candidates(station, mark)
   }
 }
 
@@ -345,6 +380,8 @@ pub fn Road.to_distance(self, label: Label) -> Feet fails Refusal {
   // A label that names some point is refused only if it names several, which are all listed.
   claim if fails Refusal.ambiguous(_, listed) {
     label.region is none and listed.size > 1 and listed == @candidates(label.station)
+  } else if fails Refusal.ambiguous_mark(_, mark, listed) {
+    label.mark == mark and listed.size > 1 and listed == @candidates(label.station, mark)
   } else if fails {
     every distance: Feet { not @names(label, distance) }
   }
@@ -356,6 +393,13 @@ pub fn Road.to_distance(self, label: Label) -> Feet fails Refusal {
   if label.region is some(number) {
     region = @regions.get(number - 1) else fail Refusal.no_such_region(number, @regions.size)
     return region.distance_to(station) else fail Refusal.outside_region(station, number, region)
+  }
+
+  if label.mark is some(mark) {
+    marked = @candidates(station, mark)
+    if marked.is_empty() { fail @why_mark_is_wrong(station, mark) }
+    if marked.size > 1 { fail Refusal.ambiguous_mark(station, mark, marked) }
+    return marked[0].distance
   }
 
   candidates = @candidates(station)
@@ -371,10 +415,11 @@ pub fn Road.candidates(self, station: Station, mark: Mark? = none) -> List<Candi
     candidate.label.station == station
       and candidate.label.region is not none
       and @names(candidate.label, candidate.distance)
+      and @names(Label { station, mark }, candidate.distance)
   }
 
   claim every distance: Feet {
-    if @names(Label { station }, distance) { result.any(it => it.distance == distance) }
+    if @names(Label { station, mark }, distance) { result.any(it => it.distance == distance) }
   }
 
   claim every i in 1..result.size { result[i - 1].distance < result[i].distance }
@@ -440,6 +485,17 @@ fn Road.why_missing(self, station: Station) -> Refusal {
   :past_end(station, @regions[@regions.size - 1].last)
 }
 
+// Explains a marked station that names no point.
+fn Road.why_mark_is_wrong(self, station: Station, mark: Mark) -> Refusal {
+  for index, region in @regions {
+    if @is_marked_region(index, station, mark) {
+      return :outside_region(station, index + 1, region)
+    }
+  }
+
+  :not_spanned(station, mark)
+}
+
 // A distance comes back unchanged from its labeled station, even exactly at an equation.
 pub proof fn distance_comes_back(road: Road, distance: Feet) {
   require 0 <= distance <= road.length
@@ -460,7 +516,7 @@ pub proof fn written_distance_comes_back(road: Road, distance: Feet) {
 // The message for an ambiguous station has a line for each point that the station names.
 pub proof fn message_lists_every_point(road: Road, label: Label) {
   claim if road.to_distance(label) fails Refusal(refusal) and refusal is :ambiguous(_, _) {
-    lists("{refusal}", label.station, road.candidates(label.station))
+    lists("{refusal}", label, road.candidates(label.station))
   }
 }
 

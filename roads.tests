@@ -16,6 +16,7 @@ test "an equation is written as its back and ahead stations" {
   expect Equation.read(each("20+00=25+00", "20+00 = 25+00"))
     == Equation { back: station("20+00"), ahead: station("25+00") }
   expect Equation.read(each("20+00", "20+00=", "=25+00", "1+00=2+00=3+00", "2000=2500")) is none
+  expect Equation.read(each("20+00 BK=25+00", "20+00=25+00AH", "20+00 BK = 25+00 AH")) is none
 }
 
 test "the back station is on the left" (back: Station, ahead: Station) {
@@ -197,4 +198,65 @@ test "a mark leaves a point for each equation that spans the station" {
   road = twice_overlapped()
   expect points_of(road, "9+00", :back) == ["9+00.00 R1 at 900.00", "9+00.00 R2 at 1100.00"]
   expect points_of(road, "9+00", :ahead) == ["9+00.00 R2 at 1100.00", "9+00.00 R3 at 1350.00"]
+}
+
+test "a marked station at an equation names that equation's point" {
+  road = sample_road()
+  expect answer(road, each("20+00 BK", "25+00 AH")) == "1000.00"
+  expect answer(road, each("40+00 BK", "38+00AH")) == "2500.00"
+}
+
+test "a mark picks one side of an overlap" {
+  road = sample_road()
+  expect answer(road, "39+00 BK") == "2400.00"
+  expect answer(road, "39+00 AH") == "2600.00"
+  expect answer(road, "38+00 BK") == "2300.00"
+  expect answer(road, "40+00 AH") == "2700.00"
+}
+
+test "a mark is refused where no equation spans its station" {
+  road = sample_road()
+  expect answer(road, "12+50 BK") == "no equation spans 12+50.00, so it can't be marked BK"
+  expect answer(road, "37+99.99 BK") == "no equation spans 37+99.99, so it can't be marked BK"
+  expect answer(road, "40+00.01 AH") == "no equation spans 40+00.01, so it can't be marked AH"
+  expect answer(road_of("0+00", 100, ""), "0+00 AH")
+    == "no equation spans 0+00.00, so it can't be marked AH"
+}
+
+test "a mark is refused if the region on its side doesn't have the station" {
+  road = sample_road()
+  expect answer(road, "22+00 BK") == "22+00.00 isn't in R1, which runs from 10+00.00 to 20+00.00"
+  expect answer(road, "25+00 BK") == "25+00.00 isn't in R1, which runs from 10+00.00 to 20+00.00"
+  expect answer(road, "20+00 AH") == "20+00.00 isn't in R2, which runs from 25+00.00 to 40+00.00"
+}
+
+test "a road may end inside an overlap" {
+  road = road_of("0+00", 1050, "10+00=8+00")
+  expect answer(road, "9+00 BK") == "900.00"
+  expect answer(road, "8+50 AH") == "1050.00"
+  expect answer(road, "9+00 AH") == "9+00.00 isn't in R2, which runs from 8+00.00 to 8+50.00"
+}
+
+test "a mark that leaves several points is refused, and lists just those" {
+  expect answer(twice_overlapped(), "9+00 AH") == """
+    9+00.00 AH names 2 points, so it needs a region:
+      9+00.00 R2 at 1100.00 ft
+      9+00.00 R3 at 1350.00 ft
+    """
+
+  // Even an equation's own station isn't taken for that equation's point, if another spans it too.
+  expect answer(twice_overlapped(), "10+00 BK") == """
+    10+00.00 BK names 2 points, so it needs a region:
+      10+00.00 R1 at 1000.00 ft
+      10+00.00 R2 at 1200.00 ft
+    """
+}
+
+test "a mark that leaves one point is accepted, however many equations span its station" {
+  expect answer(road_of("0+00", 300, "1+00=1+00 1+00=1+00"), each("1+00 BK", "1+00 AH")) == "100.00"
+
+  // The first equation skips 23+00, and the second goes back over it.
+  road = road_of("10+00", 2000, "20+00=25+00 30+00=22+00")
+  expect answer(road, "23+00 AH") == "1600.00"
+  expect answer(road, "23+00 BK") == "23+00.00 isn't in R1, which runs from 10+00.00 to 20+00.00"
 }

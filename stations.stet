@@ -1,4 +1,5 @@
-// How stations are written: 12+50.00 for a station, and 12+50.00 R2 for one with its region.
+// How stations are written: 12+50.00 for a station, 12+50.00 R2 for one with its region, and
+// 12+50.00 BK for one with a mark.
 
 pub module
 
@@ -16,11 +17,12 @@ pub data Station { feet: Feet }
 // A region's place along the road, counted from 1. The second region is named R2.
 pub type RegionNumber = Int where it >= 1
 
-// The side of an equation that a station is on. Plans write BK for back, and AH for ahead.
+// The side of an equation that a station is on, which plans write in place of its region.
 pub type Mark = back | ahead
 
-// A station as it's written, with or without the region that it's in.
-pub data Label { station: Station, region: RegionNumber? = none }
+// A station as it's written: alone, with the region that it's in, or with a mark.
+pub data Label { station: Station, region: RegionNumber? = none, mark: Mark? = none }
+  where region is none or mark is none
 
 // The pieces of a written station. Those of -12+50.25 are a minus sign, "12", "50" and "25".
 // Reading and printing are both held to this, so it mustn't share any code or constant with them.
@@ -121,8 +123,18 @@ fn read_two_digits(digits: [u8]) -> Int? {
   if digits.size == 2 { digits.parse_digits(10) } else { none }
 }
 
+pub Mark is Shown {
+  fn text(self) -> Text {
+    match self {
+      :back => "BK"
+      :ahead => "AH"
+    }
+  }
+}
+
 pub Label is Shown {
   fn text(self) -> Text {
+    if @mark is some(mark) { return "{@station} {mark}" }
     if @region is some(region) { "{@station} R{region}" } else { "{@station}" }
   }
 }
@@ -131,11 +143,18 @@ pub Label is FromText {
   misfit = "must be a station with or without its region, such as 12+50 or 12+50 R2"
 
   fn read(text: Str) -> Label? {
+    if text.strip_suffix("BK") is some(rest) { return read_marked(rest, :back) }
+    if text.strip_suffix("AH") is some(rest) { return read_marked(rest, :ahead) }
+
     (before, after) = text.cut('R')
     digits = after else return Label { station: try Station.read(text) }
     station = try Station.read(before.trim_suffix(" "))
     Label { station, region: try RegionNumber.of(try digits.parse_digits(10)) }
   }
+}
+
+fn read_marked(before_mark: Str, mark: Mark) -> Label? {
+  Label { station: try Station.read(before_mark.trim_suffix(" ")), mark }
 }
 
 // A text is read as the station that it spells, and is refused if it spells none.

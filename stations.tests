@@ -87,4 +87,23 @@ test "a region that can't be read isn't ignored" {
     is none
 }
 
+test "a label may have a mark, with or without a space" (station: Station) {
+  space = each(" ", "")
+  expect Label.read("{station}{space}BK") == Label { station, mark: :back }
+  expect Label.read("{station}{space}AH") == Label { station, mark: :ahead }
+  expect "{Label { station, mark: :back }}" == "{station} BK"
+  expect "{Label { station, mark: :ahead }}" == "{station} AH"
+}
+
+test "a mark is in capitals, after one space at most" {
+  expect Label.read(each("39+00 bk", "39+00 Ah", "39+00  BK", "39+00\tAH", "39+00 BK ", "39+00 B"))
+    is none
+  expect Label.read(each("BK", " AH", "BK 39+00", "39+00 B K", "39+00.BK", "39+0 AH")) is none
+}
+
+test "a label has one mark or one region at most" {
+  (first, second) = (each("BK", "AH", "R2"), each("BK", "AH", "R2"))
+  expect Label.read("39+00 {first}{each(" ", "")}{second}") is none
+}
+
 test "a printed label reads back as itself" (label: Label) { expect Label.read("{label}") == label }

@@ -2,7 +2,7 @@
 // file sees only what another project would, and stops compiling if any of it is out of reach.
 import roads { BadRoad, Candidate, Equation, OffRoad, Refusal, Region, Road }
 import staking { NamedPoint, NoList, Problem, Row }
-import stations { Feet, Label, RegionNumber, Station }
+import stations { Feet, Label, Mark, RegionNumber, Station }
 
 fn station(feet: Feet) -> Station { Station { feet } }
 
@@ -58,6 +58,27 @@ test "a caller gets the details of each other refusal" {
   expect sample_road().to_station(4001) fails OffRoad { distance: 4001, length: 4000 }
   expect Road(station(1000), 999, [gap()]) fails BadRoad(reason)
     and reason == :equation_past_end(gap())
+}
+
+test "a caller can read, print and convert a marked station" {
+  marked = Label { station: station(3900), mark: Mark.back }
+  expect Label.read("39+00BK") == marked
+  expect "{marked}" == "39+00.00 BK"
+  expect Label.read("39+00.00 BK") == marked
+  expect sample_road().to_distance(marked) == 2400
+}
+
+test "a caller gets the details of a marked station's refusal" {
+  expect refusal_of(Label { station: station(1250), mark: :back })
+    == :not_spanned(station(1250), :back)
+  expect refusal_of(Label { station: station(2000), mark: :ahead })
+    == :outside_region(station(2000), 2, second_region())
+
+  road = Road(station(1000), 4000, [gap(), overlap(), overlap()])
+  candidates = road.candidates(station(3900), :ahead)
+  expect candidates.map(it => it.label) == [label(3900, 3), label(3900, 4)]
+  expect road.to_distance(Label { station: station(3900), mark: :ahead }) fails Refusal(refusal)
+    and refusal == :ambiguous_mark(station(3900), :ahead, candidates)
 }
 
 test "a caller gets a staking list, from values in place of a file" {
