@@ -1,7 +1,7 @@
 // Compares the library with a surveyor who walks the road a hundredth of a foot at a time, and
 // drives a stake for each station. All of the model's numbers are in hundredths.
 import ./roads { BadRoad, Equation, OffRoad, Road }
-import ./stations { Feet, Label, Station }
+import ./stations { Feet, Label, Mark, Station }
 
 pub data Plan { start: Int, length: Int, equations: List<(Int, Int)> }
 pub data Stake { distance: Int, station: Int, region: Int }
@@ -61,10 +61,31 @@ fn expect_same_stations(road: Road, stakes: [Stake], length: Int) {
   }
 }
 
+// The regions that a mark stands for. The surveyor meets an equation wherever two stakes share a
+// point, and notes the region of the one on the marked side.
+fn marked_regions(stakes: [Stake], station: Station, mark: Mark) -> List<Int> {
+  var regions = List<Int>()
+  for i in 1..stakes.size {
+    (back, ahead) = (stakes[i - 1], stakes[i])
+    is_spanned = (back.station - station.feet.units) * (ahead.station - station.feet.units) <= 0
+    if back.distance == ahead.distance and is_spanned {
+      regions.push(if mark is :back { back.region } else { ahead.region })
+    }
+  }
+
+  regions
+}
+
 // What the surveyor says of a label that's on no stake.
 pub fn excuse(stakes: [Stake], label: Label) -> Text {
   station = label.station
   (start, end) = (stakes[0], stakes[stakes.size - 1])
+
+  if label.mark is some(mark) {
+    region = marked_regions(stakes, station, mark).first()
+      else return "no equation spans {station}, so it can't be marked {mark}"
+    return excuse(stakes, Label { station, region })
+  }
 
   if label.region is some(region) {
     inside = stakes.filter(stake => stake.region == region).map(stake => station_of(stake.station))
@@ -108,6 +129,11 @@ pub fn named_by(stakes: [Stake], label: Label) -> List<Stake> {
       and (label.region is none or label == label_of(stake))
   })
 
+  if label.mark is some(mark) {
+    regions = marked_regions(stakes, label.station, mark)
+    named.retain(stake => regions.has(stake.region))
+  }
+
   named.dedup_by(stake => stake.distance)
   named
 }
@@ -115,8 +141,9 @@ pub fn named_by(stakes: [Stake], label: Label) -> List<Stake> {
 fn expect_same_distance(road: Road, stakes: [Stake], label: Label) {
   named = named_by(stakes, label)
   distance = road.to_distance(label) catch refusal {
-    if refusal is :ambiguous(_, candidates) {
+    if refusal is :ambiguous(_, candidates) | :ambiguous_mark(_, _, candidates) {
       expect named.size > 1
+      expect (refusal is :ambiguous(_, _)) == (label.mark is none)
       expect candidates.map(it => (it.label, it.distance.units))
         == named.map(stake => (label_of(stake), stake.distance))
       expect_listed(road, "{refusal}", named)
@@ -146,6 +173,7 @@ fn expect_same_answers(plan: Plan) {
   for units in staked[0] - 1..=staked[staked.size - 1] + 1 {
     station = station_of(units)
     expect_same_distance(road, stakes, Label { station })
+    for mark in Mark.all { expect_same_distance(road, stakes, Label { station, mark }) }
     for region in 1..=plan.equations.size + 2 {
       expect_same_distance(road, stakes, Label { station, region })
     }

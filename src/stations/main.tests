@@ -120,7 +120,7 @@ fn staked_answer(stakes: [Stake], label: Label) -> CommandResult {
   if named.is_empty() { return failed(1, walk.excuse(stakes, label)) }
   if named is [only] { return printed("{Feet.units(only.distance)}") }
 
-  var message = "{label.station} names {named.size} points, so it needs a region:"
+  var message = "{label} names {named.size} points, so it needs a region:"
   for stake in named {
     message += "\n  {label_of(stake)} at {Feet.units(stake.distance)} ft"
   }
@@ -137,6 +137,11 @@ test "the command converts a station as the walk does" (legs: Legs, units: NearZ
     expect ask_about(plan, "to-distance {station}") == staked_answer(stakes, Label { station })
     for region in 1..=legs.size + 1 {
       label = Label { station, region }
+      expect ask_about(plan, "to-distance {label}") == staked_answer(stakes, label)
+    }
+
+    for mark in stations.Mark.all {
+      label = Label { station, mark }
       expect ask_about(plan, "to-distance {label}") == staked_answer(stakes, label)
     }
   })
