@@ -30,4 +30,15 @@ expect_equal "$(tail -n 1 err)" "  0+50.00 R20001 at 2000050.00 ft"
 seq 20001 | awk '{ printf "  0+50.00 R%d at %d.00 ft\n", $1, $1 * 100 - 50 }' > listed
 tail -n +2 err | cmp - listed
 
+# Every equation spans 0+50, so BK rules out only the last region, and AH only the first.
+for side in 'BK $d' 'AH 1d'; do
+  set -- $side
+  code=0
+  stations to-distance 0+50 $1 > out 2> err || code=$?
+  expect_equal $code 1
+  expect_equal "$(cat out)" ""
+  sed $2 listed > marked
+  tail -n +2 err | cmp - marked
+done
+
 expect_equal "$(stations regions | grep -c '^R')" 20001

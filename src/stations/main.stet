@@ -17,10 +17,11 @@ data Options {
 }
 
 type Command =
-  | to_station(feet: Feet)                     // print the station and region at a distance
-  | to_distance(station: Text, region: Text?)  // print the distance to a station, such as 12+50 R2
-  | regions                                    // list the regions
-  | stake(interval: Feet, StakeOptions)        // print a staking list, as CSV
+  | to_station(feet: Feet)  // print the station and region at a distance
+  // print the distance to a station: 12+50 R2, 39+00 BK
+  | to_distance(station: Text, region: Text?)
+  | regions                              // list the regions
+  | stake(interval: Feet, StakeOptions)  // print a staking list, as CSV
 
 data StakeOptions {
   from: Label?,       // where the list begins, if not at the road's start

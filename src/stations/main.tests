@@ -33,6 +33,60 @@ test "a label may be one argument or two" with scenarios {
   })
 }
 
+test "a mark may be in the station's argument, or be a second one" with scenarios {
+  with_tool(() => {
+    for (label, distance) in [
+      ("20+00 BK", "1000.00"),
+      ("25+00 AH", "1000.00"),
+      ("'40+00 BK'", "2500.00"),
+      ("38+00AH", "2500.00"),
+      ("39+00 BK", "2400.00"),
+      ("39+00 AH", "2600.00"),
+      ("38+00 BK", "2300.00"),
+      ("40+00 AH", "2700.00"),
+    ] {
+      expect ask("to-distance {label}") == printed(distance)
+    }
+  })
+}
+
+test "a marked station that names no point exits with 1" with scenarios {
+  with_tool(() => {
+    for (label, reason) in [
+      ("12+50 BK", "no equation spans 12+50.00, so it can't be marked BK"),
+      ("37+99.99 BK", "no equation spans 37+99.99, so it can't be marked BK"),
+      ("40+00.01 AH", "no equation spans 40+00.01, so it can't be marked AH"),
+      ("22+00 BK", "22+00.00 isn't in R1, which runs from 10+00.00 to 20+00.00"),
+      ("25+00 BK", "25+00.00 isn't in R1, which runs from 10+00.00 to 20+00.00"),
+      ("20+00 AH", "20+00.00 isn't in R2, which runs from 25+00.00 to 40+00.00"),
+    ] {
+      expect ask("to-distance {label}") == failed(1, reason)
+    }
+  })
+}
+
+test "a mark doesn't reach past the end of a road that ends in an overlap" with scenarios {
+  command = "--start 0+00 --length 1050 -e 10+00=8+00 to-distance"
+  with_tool(() => {
+    expect run_command("{command} 9+00 BK") == printed("900.00")
+    expect run_command("{command} 8+50 AH") == printed("1050.00")
+    expect run_command("{command} 9+00 AH")
+      == failed(1, "9+00.00 isn't in R2, which runs from 8+00.00 to 8+50.00")
+  })
+}
+
+test "a mark that's misspelled, doubled or in a road's options exits with 2" with scenarios {
+  with_tool(() => {
+    expect ask("to-distance 39+00 bk") == failed(2, "\"39+00 bk\" {not_a_station}")
+    expect ask("to-distance '39+00 R2' BK") == failed(2, "\"39+00 R2 BK\" {not_a_station}")
+    expect ask("to-distance '39+00 AH BK'") == failed(2, "\"39+00 AH BK\" {not_a_station}")
+    expect run_command("--start '10+00 AH' --length 100 regions")
+      == failed(2, "--start must be a station, such as 12+50 or 12+50.25 (see --help)")
+    expect ask("-e 45+00BK=46+00AH regions")
+      == failed(2, "--equation must be two stations, BACK=AHEAD, such as 20+00=25+00 (see --help)")
+  })
+}
+
 test "it lists the regions" with scenarios {
   table_text = """
     region  first station  last station  from ft    to ft
@@ -228,7 +282,7 @@ test "both ends may be one point, which has two equations" with scenarios {
 
 test "an end of the stretch is refused just as to-distance refuses it" with scenarios {
   with_tool(() => {
-    for label in ["39+00", "22+00", "9+00", "54+00", "12+50R2", "12+50R4"] {
+    for label in ["39+00", "22+00", "9+00", "54+00", "12+50R2", "12+50R4", "12+50BK", "20+00AH"] {
       refusal = ask("to-distance {label}")
       expect refusal.exit_code == 1
       expect ask("stake 50 --from {label}") == refusal
@@ -321,6 +375,37 @@ test "every bad line is reported, against the whole road" with scenarios {
     expect ask_with_points(stretch, file) == reported(1, [refusals])
     expect ask_with_points(stretch, "{file}12+5,Nail\n")
       == reported(2, [refusals, "line 5: \"12+5\" {not_a_station}"])
+  })
+}
+
+test "a list's ends and points may have marks, and its rows have regions" with scenarios {
+  stretch = "100 --from '38+50 AH' --to 39+50BK"
+  file = "38+25 AH,Culvert\n40+00 BK,Nail\n39+10 BK,Sign\n"
+  rows = """
+    38+50.00 R3,2550.00,0.00,0.00,,
+    38+25.00 R3,2525.00,25.00,25.00,,Culvert
+    38+00.00 R3,2500.00,25.00,50.00,AH,Nail
+    40+00.00 R2,2500.00,0.00,50.00,BK,Nail
+    39+50.00 R2,2450.00,50.00,100.00,,
+    """
+  with_tool(() => {
+    expect ask_with_points(stretch, file) == listed(rows)
+    expect ask_with_points(stretch, "{file}12+50 AH,Inlet\n")
+      == reported(1, ["line 4: no equation spans 12+50.00, so it can't be marked AH"])
+    expect ask_with_points(stretch, "{file}39+00 ah,Inlet\n39+00AH\n")
+      == reported(2, ["line 4: \"39+00 ah\" {not_a_station}", "line 5: 39+00.00 AH has no name"])
+  })
+}
+
+test "a mark that leaves several points stops a list" with scenarios {
+  refusal = """
+    39+00.00 BK names 2 points, so it needs a region:
+      39+00.00 R2 at 2400.00 ft
+      39+00.00 R3 at 2600.00 ft
+    """
+  with_tool(() => {
+    expect ask_with_points("100 -e 41+00=38+50 --to 39+00BK", "39+00 BK,Nail\n")
+      == reported(1, ["stations: {refusal}", "line 1: {refusal}"])
   })
 }
 
