@@ -449,6 +449,8 @@ fn Region.distance_to(self, station: Station) -> Feet? {
 fn Road.is_marked_region(self, index: Int, station: Station, mark: Mark) -> Bool {
   proved require 0 <= index < @regions.size
 
+  claim result == @stands_for(station, mark, index)
+
   match mark {
     :back => index + 1 < @regions.size and @equation_before(index + 1).spans(station)
     :ahead => index > 0 and @equation_before(index).spans(station)
@@ -487,6 +489,12 @@ fn Road.why_missing(self, station: Station) -> Refusal {
 
 // Explains a marked station that names no point.
 fn Road.why_mark_is_wrong(self, station: Station, mark: Mark) -> Refusal {
+  proved require every index, region in @regions {
+    if @stands_for(station, mark, index) { region.distance_to(station) is none }
+  }
+
+  claim @is_reason(Label { station, mark }, result)
+
   for index, region in @regions {
     if @is_marked_region(index, station, mark) {
       return :outside_region(station, index + 1, region)

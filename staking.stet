@@ -339,6 +339,7 @@ fn locate_points(road: Road, points: [NamedPoint]) -> Located {
     }
 
     distance = road.to_distance(point.label) catch refusal {
+      prove is_refused(road, point.label, refusal)
       problems.push(:refused_point(index, refusal))
       continue
     }

@@ -73,8 +73,24 @@ pub spec fn LabelSpelling.means(self, label: Label) -> Bool {
     and number == value_of_digits(@region, 10)
 }
 
+// The pieces of a written label that has a mark. Those of 12+50 BK are "12+50", a space and :back.
+pub spec data MarkSpelling { station: [u8], has_space: Bool, mark: Mark }
+
+pub spec fn MarkSpelling.written(self) -> [u8] {
+  letters: [u8] = if @mark is :back { "BK" } else { "AH" }
+  if @has_space { @station + " " + letters } else { @station + letters }
+}
+
+pub spec fn MarkSpelling.means(self, label: Label) -> Bool {
+  spells_station(@station, label.station) and label.mark == @mark
+}
+
 // Whether `text` is one of the ways to write `label`.
 pub spec fn spells_label(text: [u8], label: Label) -> Bool {
+  if label.mark is not none {
+    return any spelling: MarkSpelling { spelling.written() == text and spelling.means(label) }
+  }
+
   if label.region is none { return spells_station(text, label.station) }
   any spelling: LabelSpelling { spelling.written() == text and spelling.means(label) }
 }
@@ -215,13 +231,14 @@ pub proof fn label_reads_back(label: Label) {
   }
 }
 
-// A text is read as the label that it spells, and is refused if it spells none. So a region is
-// never dropped, added or taken for another.
+// A text is read as the label that it spells, and is refused if it spells none. So a region or a
+// mark is never dropped, added or taken for another.
 pub proof fn label_is_read_as_spelled(text: Str, label: Label) {
   claim (Label.read(text) == label) == spells_label(text, label)
 
   if Label.read(text) == label { read_label_is_spelled(text, label) }
-  if label.region is none and spells_label(text, label) {
+  if label.region is none and label.mark is none and spells_label(text, label) {
+    spelled_station_is_plain(text, label.station)
     station_is_read_as_spelled(text, label.station)
   }
 
@@ -230,9 +247,15 @@ pub proof fn label_is_read_as_spelled(text: Str, label: Label) {
   } by {
     label_spelling_is_read(text, spelling, label)
   }
+
+  prove every spelling: MarkSpelling {
+    if spelling.written() == text and spelling.means(label) { Label.read(text) == label }
+  } by {
+    mark_spelling_is_read(text, spelling, label)
+  }
 }
 
-// A printed label has just the label's station and region.
+// A printed label has just the label's station, and its region or mark.
 pub proof fn label_is_printed_as_spelled(label: Label) {
   claim spells_label("{label}", label)
 

@@ -107,6 +107,16 @@ proof fn read_label_is_spelled(text: Str, label: Label) {
 
   claim spells_label(text, label)
 
+  if label.mark is some(mark) {
+    rest = text[..text.size - 2]
+    station = rest.strip_suffix(" ") else rest
+    spelling = MarkSpelling { station, has_space: rest.ends_with(" "), mark }
+    station_is_read_as_spelled(station, label.station)
+    prove spelling.written() == text
+    prove spelling.means(label)
+    return
+  }
+
   (before, after) = text.cut('R')
   cut_is(text, 'R')
   if after is some(region) {
@@ -126,5 +136,14 @@ proof fn label_spelling_is_read(text: Str, spelling: LabelSpelling, label: Label
   before = if spelling.has_space { spelling.station + " " } else { spelling.station }
   spelled_station_is_plain(spelling.station, label.station)
   prove text == before + ['R'] + spelling.region
+  station_is_read_as_spelled(spelling.station, label.station)
+}
+
+proof fn mark_spelling_is_read(text: Str, spelling: MarkSpelling, label: Label) {
+  require spelling.written() == text, spelling.means(label)
+
+  claim Label.read(text) == label
+
+  spelled_station_is_plain(spelling.station, label.station)
   station_is_read_as_spelled(spelling.station, label.station)
 }
