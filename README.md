@@ -2,8 +2,8 @@
 
 A Stet library, with a small command, that converts between true distance along a road and its
 surveyed stations, across equations that skip or repeat numbers. It never guesses: a station that
-names several points needs its region, and one that names none is refused. It also makes the
-staking list for a stretch of road.
+names several points needs its region, or the `BK` or `AH` that the plans give it, and one that
+names none is refused. It also makes the staking list for a stretch of road.
 
 ## Notation
 - A **distance** is in feet from the road's start. All numbers are exact to 0.01 ft, and a finer one
@@ -13,6 +13,20 @@ staking list for a stretch of road.
 - The **regions** between equations are R1, R2 and so on, written as in `12+50 R2` or `12+50R2`.
 - The point at an equation has both its back and its ahead station. Either converts to its distance,
   and the distance converts to the ahead one.
+
+### BK and AH
+Near an equation, a station may have a **mark** in place of its region, as in `39+00 BK` or
+`39+00AH`. An equation **spans** its two stations and all those between them.
+- `BK` means the station in the region just behind the equation that spans it.
+- `AH` means the station in the region just ahead of that equation.
+
+A marked station is refused if no equation spans it, or if the region on that side doesn't have it.
+If several equations span it, and it names more than one point in this way, it's refused with a list
+of those points, and needs a region.
+
+A mark is in capitals, and a station has one mark or one region at most. Marks work in
+`to-distance`, `--from`, `--to`, a points file and the library, but not in `--start` or `-e`.
+Answers and staking lists are always written with regions.
 
 ## Limits
 - **Stations only count up.** Within a region, they can't fall as the road goes on.
@@ -41,6 +55,10 @@ stations: 39+00.00 names 2 points, so it needs a region:
   39+00.00 R3 at 2600.00 ft
 $ stations to-distance 39+00 R3
 2600.00
+$ stations to-distance 39+00 BK
+2400.00
+$ stations to-distance 12+50 BK
+stations: no equation spans 12+50.00, so it can't be marked BK
 $ stations to-distance 22+00
 stations: 22+00.00 is in the gap left by equation 20+00.00=25+00.00
 ```
@@ -109,9 +127,12 @@ fn main() {
 | `Road(start, length, equations)` | a road, with its `length` and `regions` | `BadRoad` |
 | `road.to_station(distance)` | a `Label`, always with its region | `OffRoad` |
 | `road.to_distance(label)` | the distance | `Refusal` |
-| `road.candidates(station)` | each point that the station names | |
+| `road.candidates(station, mark)` | each point that the station names. The mark is optional | |
 | `staking.stake(road, interval, from, to, points)` | a list of `Row`s. The last three arguments are optional | `NoList`, with each `Problem` |
 | `Station.read`, `Label.read`, `Equation.read` | the value of a text, or none | |
+
+A `Label` may have a `region`, or a `mark` of `:back` or `:ahead`. A marked one prints as
+`39+00.00 BK`. If it names several points, its refusal is `:ambiguous_mark`, and not `:ambiguous`.
 
 ## What's proved, and what's tested
 Proved about the notation, for every text and value:
@@ -119,7 +140,8 @@ Proved about the notation, for every text and value:
   feet. A minus sign covers all of that. A text is read exactly when it has that form, with two
   digits of feet, and is worth a whole number of hundredths that fits in 64 bits.
   Nothing is rounded.
-- A label is read as just the station and the region number that are written, or else is refused.
+- A label is read as just the station and the region number or mark that are written, or else is
+  refused.
 - The left side of a written equation is its back station, and the right side its ahead one.
 - A printed station, label or equation follows those same rules, and reads back as itself.
 
@@ -127,15 +149,20 @@ Proved about the conversions, for every input to the library:
 - A road is accepted exactly when its length isn't negative, it reaches each equation in turn, and
   its last station fits in 64 bits. Its stations then begin at the start, advance a foot for each
   foot, and jump just as the equations say.
-- A station converts exactly when it names one point, in its region if it has one, and the answer is
-  that point.
+- A station converts exactly when it names one point, in its region or on its marked side if it has
+  one, and the answer is that point.
 - If it names several, the refusal lists each of them once, with a region. So does the refusal's
   message, on a line for each, and each label there converts to the distance that's beside it.
+- If a mark stands for one region, the station gets the same distance or refusal as with that region.
+  A mark only ever chooses among the points that the station names without it.
+- An equation's back station with `BK`, or its ahead one with `AH`, converts to that equation's
+  point, unless it names several points and is refused for that.
 - A distance converts exactly when it's on the road, and gets a station of that point.
 - A distance comes back unchanged from its labeled station, even exactly at an equation, and even if
   the label is printed and read again.
 - A refusal holds a true reason, with the right details: a gap that the station is in, the end that
-  it's beyond, the range of its region, or the first equation that a road doesn't reach.
+  it's beyond, the range of its region, that no equation spans it, or the first equation that a road
+  doesn't reach.
 - No call of the library's functions panics.
 
 Proved about the library's staking list, for every road and request:
@@ -168,5 +195,5 @@ The tests compare the library and the command with a model that walks the road a
 station. They have to agree on each answer, and on why a station or a road is refused. The
 library's staking lists are compared with that walk too.
 
-Checked at run time: a `Region` or a region number that you build yourself has to be a valid one, and
-a point's `Name` can't be empty.
+Checked at run time: a `Region` or a region number that you build yourself has to be a valid one, a
+`Label` can't have both a region and a mark, and a point's `Name` can't be empty.
