@@ -153,8 +153,8 @@ Proved about the conversions, for every input to the library:
   one, and the answer is that point.
 - If it names several, the refusal lists each of them once, with a region. So does the refusal's
   message, on a line for each, and each label there converts to the distance that's beside it.
-- If a mark stands for one region, the station gets the same distance or refusal as with that region.
-  A mark only ever chooses among the points that the station names without it.
+- If a mark stands for one region, the station gets the same distance or refusal as with that
+  region. A mark only ever chooses among the points that the station names without it.
 - An equation's back station with `BK`, or its ahead one with `AH`, converts to that equation's
   point, unless it names several points and is refused for that.
 - A distance converts exactly when it's on the road, and gets a station of that point.

@@ -556,7 +556,7 @@ pub proof fn marked_equation_is_found(road: Road, index: Int, label: Label) {
     road.to_distance(label) == road.regions[index].begins_at
   }
 
-  prove road.regions[index - 1].has(road.regions[index - 1].last, road.regions[index].begins_at)
+  // An equation spans its own stations, and each is in the region on its side.
   prove road.names(label, road.regions[index].begins_at)
 }
 

@@ -330,6 +330,7 @@ fn locate_points(road: Road, points: [NamedPoint]) -> Located {
 
   var names = Map<Feet, List<Name>>(), problems = List<Problem>()
   for index, point in points {
+    // Each point so far has converted, or has its problem.
     invariant has_bad_points(road, points[..index], problems)
     invariant if problems.is_empty() {
       every at: Feet {

@@ -224,7 +224,6 @@ pub proof fn label_reads_back(label: Label) {
   station = "{label.station}"
   station_reads_back(label.station)
   station_has_no_region(label.station)
-  cut_join(station, 'R', [])
   if label.region is some(region) {
     number_reads_back(region, 0)
     prove "{label}" == station + " " + ['R'] + decimal(region)

@@ -27,10 +27,7 @@ proof fn only_zeros_are_exact(digits: [u8], hundredths: Int) {
   only_zeros_are_exact(rest, hundredths)
 
   // Whole hundredths are a multiple of ten of the last place, so its digit has to be 0.
-  prove (hundredths * Int(10).power(rest.size)) % 100 == 0 by {
-    power_of_sum(10, 2, rest.size - 2)
-    prove Int(10).power(2) == 100
-  }
+  prove (hundredths * Int(10).power(rest.size)) % 100 == 0
 }
 
 proof fn hundredths_are_read_exactly(digits: [u8], hundredths: Int) {
