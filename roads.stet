@@ -395,22 +395,22 @@ pub fn Road.to_distance(self, label: Label) -> Feet fails Refusal {
     return region.distance_to(station) else fail Refusal.outside_region(station, number, region)
   }
 
+  candidates = @candidates(station, label.mark)
+  if candidates.size == 1 { return candidates[0].distance }
+
   if label.mark is some(mark) {
-    marked = @candidates(station, mark)
-    if marked.is_empty() { fail @why_mark_is_wrong(station, mark) }
-    if marked.size > 1 { fail Refusal.ambiguous_mark(station, mark, marked) }
-    return marked[0].distance
+    if candidates.is_empty() { fail @why_mark_is_wrong(station, mark) }
+    fail Refusal.ambiguous_mark(station, mark, candidates)
   }
 
-  candidates = @candidates(station)
   if candidates.is_empty() { fail @why_missing(station) }
-  if candidates.size > 1 { fail Refusal.ambiguous(station, candidates) }
-  candidates[0].distance
+  fail Refusal.ambiguous(station, candidates)
 }
 
 // Returns each point that a station names, once, in order along the road. A mark leaves just those
 // that are on its side of an equation that spans the station.
-pub fn Road.candidates(self, station: Station, mark: Mark? = none) -> List<Candidate> {
+// It's inline because a long points file took 40% longer on a road with many equations otherwise.
+pub inline fn Road.candidates(self, station: Station, mark: Mark? = none) -> List<Candidate> {
   claim every candidate in result {
     candidate.label.station == station
       and candidate.label.region is not none
