@@ -137,54 +137,54 @@ A `Label` may have a `region`, or a `mark` of `:back` or `:ahead`. A marked one 
 ## What's proved, and what's tested
 Proved about the notation, for every text and value:
 - A written station is worth its hundreds of feet, plus its feet and decimals, so `12+50` is 1,250
-  feet. A minus sign covers all of that. A text is read exactly when it has that form, with two
-  digits of feet, and is worth a whole number of hundredths that fits in 64 bits.
-  Nothing is rounded.
-- A label is read as just the station and the region number or mark that are written, or else is
-  refused.
+  feet. A minus sign covers all of that.
+- A station is read exactly when it has that form, with two digits of feet, and is neither finer
+  than 0.01 ft nor too large to hold (about 9 × 10¹⁶ ft). Nothing is rounded.
+- A label, which is a station with any region or mark, is read just as it's written, or is refused.
 - The left side of a written equation is its back station, and the right side its ahead one.
 - A printed station, label or equation follows those same rules, and reads back as itself.
 
 Proved about the conversions, for every input to the library:
 - A road is accepted exactly when its length isn't negative, it reaches each equation in turn, and
-  its last station fits in 64 bits. Its stations then begin at the start, advance a foot for each
+  its last station isn't too large. Its stations then begin at the start, advance a foot for each
   foot, and jump just as the equations say.
 - A station converts exactly when it names one point, in its region or on its marked side if it has
   one, and the answer is that point.
-- If it names several, the refusal lists each of them once, with a region. So does the refusal's
-  message, on a line for each, and each label there converts to the distance that's beside it.
-- If a mark stands for one region, the station gets the same distance or refusal as with that
-  region. A mark only ever chooses among the points that the station names without it.
+- If it names several, the refusal from `to_distance` lists each of them once, with a region. So
+  does its message, and each label there converts to the distance that's beside it.
+- If just one equation spans a marked station, it gets the same distance or refusal as with the
+  region on that side. A mark only ever chooses among the points that the station names without it.
 - An equation's back station with `BK`, or its ahead one with `AH`, converts to that equation's
   point, unless it names several points and is refused for that.
 - A distance converts exactly when it's on the road, and gets a station of that point.
 - A distance comes back unchanged from its labeled station, even exactly at an equation, and even if
   the label is printed and read again.
-- A refusal holds a true reason, with the right details: a gap that the station is in, the end that
-  it's beyond, the range of its region, that no equation spans it, or the first equation that a road
-  doesn't reach.
+- A refusal holds a true reason, with the right details, such as the gap that a station is in, or
+  the first equation that a road doesn't reach.
 - No call of the library's functions panics.
 
 Proved about the library's staking list, for every road and request:
-- It begins and ends at the points that were asked for. It has every row that's due, once and in
-  order, and no other. Walking back reverses that order.
+- It begins and ends at the points that were asked for. It has every row that "A staking list" above
+  calls for, once and in order, and no other. Walking back reverses that order.
 - Each row's station, as printed, converts back to that row's distance.
 - Each step is the true length from the row before, and each run from the first row. None is
   negative. The steps add up to the last run, which is the true length between the stretch's ends.
-- A row is marked as back or ahead exactly when it's that station of an equation. It has just the
-  names of its point, in the order that they were given.
+- A row says that it's an equation's back or ahead station exactly when it is. It has just the names
+  of its point, in the order that they were given.
 - A list is made exactly when the interval is above zero, both ends and every named point convert,
-  and at most 1,000,000 rows are due. Otherwise each problem that's given is true, and every named
+  and it has at most 1,000,000 rows. Otherwise each problem that's given is true, and every named
   point that doesn't convert is among them.
 
-The proofs stop at the library's values and texts, and assume the claims of Stet's standard library,
-which reads and prints plain numbers of feet. Their lemmas are in lemmas/.
+The proofs take the road as you give it, so they can't tell that an equation was left out or given
+twice. They cover the library and not the command. They rely on the claims of Stet's standard
+library, which reads and prints plain numbers of feet. Their lemmas are in lemmas/.
 
 Only tested:
-- That each message, other than the list of candidates, words its reason and details correctly.
+- The wording of every message, apart from the list of candidates that `to_distance` gives.
 - That a station prints with two decimals and no extra zeros in front, and a label with a space.
 - Which region a candidate gets when its station is the same on both sides of an equation.
-- That a refused staking list gives its other problems too, and gives them all in order.
+- That a refused staking list gives all of its problems, in order, with the candidates for each
+  station that names several points.
 - That a short stretch of a very long road is quick, and so is refusing a list that's too long.
 - The command: its arguments, its table of regions, its exit codes, and that it prints the library's
   answers and messages unchanged. That includes reading a points file, reporting its bad lines and
@@ -195,5 +195,5 @@ The tests compare the library and the command with a model that walks the road a
 station. They have to agree on each answer, and on why a station or a road is refused. The
 library's staking lists are compared with that walk too.
 
-Checked at run time: a `Region` or a region number that you build yourself has to be a valid one, a
-`Label` can't have both a region and a mark, and a point's `Name` can't be empty.
+Checked at run time: your program panics if it builds an invalid `Region`, a region number below 1,
+a `Label` with both a region and a mark, or an empty `Name`.
