@@ -38,3 +38,42 @@ warning.
 
 Also tried, and already settled by the owner: on the road in 4, `22+00` converts although the first
 equation skips it, and a name such as `=1+1` goes into the list unchanged.
+
+## 2027-01-06, at 09d43f8
+**No bug was found.** This review looked where the one above didn't. Road A is the same.
+
+### What was tried
+- 80,000 points files, most with a stray or missing character or cut short, against a separate reader
+  written from NOTES.md. About 3,000 were skipped because the damage made another valid station. For
+  the rest, every name, exit code and `line N` agreed. A quarter ran on the release build.
+- 5,000 roads with values as large as 2³¹, 2⁵³ and 2⁶³ hundredths, each built from known answers.
+  Staking in both directions, the table of regions and both conversions were exact.
+- Ways to write feet (`1,000`, `1e3`, `.5`, `-0`), negative stations where an option could be, and
+  options on either side of the command. Each was read as meant, or refused.
+- Odd file names, a pipe that stalls for 100 s, and a reader of the output or errors that stalls for
+  40 s. A points file that was replaced during 1,200 runs never gave a mix of two versions.
+- Many equations and many points together. 20,000 equations with 100,000 points took 2 to 5 s. A
+  50 MB name, and ten million commas, spaces or blank lines, took about a second at most.
+- The library from another project, at every hundredth of a foot of road A. A conversion's time grows
+  with the equations: 100,000 round trips took 0.04 s with 1,000 of them, and 5.5 s with 100,000.
+
+### For the owner to decide
+Each of these follows README.md, but could hurt a user. The first three give no warning.
+1. **An equation that's copied ahead side first turns a gap into an overlap.** If the plans say
+   `25+00 AH = 20+00 BK`, `-e` refuses that, since it takes no marks. With the marks deleted, it's
+   accepted. On road A with `-e 25+00=20+00` for its first equation, `to-distance 30+00` prints
+   `2500.00`, and not `1500.00`. Should `-e` take marks after all, or its refusal say which is first?
+2. **Equations that are out of order, or left out, can still make a road.** On `--start 10+00
+   --length 4000 -e 30+00=18+00 -e 20+00=25+00`, `to-distance 19+00 AH` prints `2100.00`. With the
+   two sorted by station, it prints `1600.00`. On road A without its first equation, `30+00` gives
+   `2000.00`, and `22+00` is accepted. An optional end station to check against would catch a missing,
+   reversed or doubled equation, though not a wrong order.
+3. **An empty points file gives a list with no named points, and exits with 0.** A run sees one if
+   another program is just saving the file: 75 of 400 did, while it was saved over and over.
+   `--points p.csv > p.csv` does too, since the shell empties it first. Should it be reported?
+4. **A refusal doesn't always say what it's about.** On road A, `stake 100 --from 39+00R9 --to 40+00R9`
+   prints `there's no R9: the road ends in R3` twice, naming neither the option nor the station. A
+   printed `NoList` does the same for a named point, though its `Problem` holds the index.
+
+Noticed, and harmless: a no-break space isn't dropped from a cell's ends. So a name of just that is
+accepted, and a station that ends in one is refused with a message in which it looks right.
