@@ -466,3 +466,37 @@ test "an unreadable line or file alone stops the list" with scenarios {
       == failed(2, "\"missing.csv\": no such file or folder")
   })
 }
+
+const short_stretch = "100 --from 12+00 --to 13+00"
+
+test "a quote that isn't closed on its line swallows no other line" with scenarios {
+  with_tool(() => {
+    expect ask_with_points(short_stretch, "12+50,Culvert\n12+60,\"\n12+70,\"\n")
+      == reported(2, ["line 2: a quote isn't closed", "line 3: a quote isn't closed"])
+
+    file = "12+50,\"Culvert\n12+60,Inlet\n12+70,Pipe 24\"\n22+00,Sign\n"
+    expect ask_with_points(short_stretch, file) == reported(2, [
+      "line 1: a quote isn't closed",
+      "line 3: an unquoted cell contains a quote",
+      "line 4: {in_gap}",
+    ])
+  })
+}
+
+test "one file may end its lines in LF, CR and CR LF" with scenarios {
+  rows = [
+    "12+00.00 R1,200.00,0.00,0.00,,",
+    "12+50.00 R1,250.00,50.00,50.00,,Culvert",
+    `12+60.00 R1,260.00,10.00,60.00,,""""`,
+    `12+70.00 R1,270.00,10.00,70.00,,"Pipe, 24"""`,
+    "13+00.00 R1,300.00,30.00,100.00,,",
+  ]
+
+  with_tool(() => {
+    expect ask_with_points(short_stretch, "12+50,a\n13+00,b\r14+00\n")
+      == reported(2, ["line 3: 14+00.00 has no name"])
+
+    file = "12+50,Culvert\n" + `12+60,""""` + "\r" + `12+70,"Pipe, 24"""` + "\r\n"
+    expect ask_with_points(short_stretch, file) == listed(rows.join("\n"))
+  })
+}
