@@ -26,6 +26,7 @@
     for.** That's the region just behind (`BK`) or just ahead of (`AH`) the equation that spans it.
     An equation spans its two stations and all those between them.
 11. **Marks change no answer for a station that has none.** Answers are always written with regions.
+12. **Each line of a points file that isn't blank is read as one point, or reported as bad.**
 
 ## Other rules
 - A station has exactly two digits of feet after its `+`. `12+5`, `1+250` and a bare `1250` are
@@ -45,13 +46,10 @@
   long, and then the bad lines of the points file. It exits with 2 if any of them calls for that, so
   a list that's too long even without its refused points exits with 2. An argument, a file or a road
   that can't be read is reported alone.
-- `line N` counts every line of the points file, blank ones too. A name may have a line break inside
-  its quotes, and N is then the line that its row begins on.
-- A points file is UTF-8, and a line that isn't is unreadable. Its lines may end in LF, CR LF or CR.
-  Tabs and line breaks at the ends of a cell are dropped like spaces, and so are spaces around its
-  quotes. A quote inside a cell that isn't quoted is broken quoting.
+- `line N` counts every line of the points file, blank ones too. So CR CR LF ends two lines.
+- A points file is UTF-8, and a line that isn't is unreadable. Tabs at the ends of a cell are dropped
+  like spaces, and so are spaces around its quotes. A quote inside a cell that isn't quoted is broken
+  quoting, which makes just its own line unreadable.
 - A row of empty cells in a points file is a blank line, and empty cells after the name are ignored.
   A third cell with text makes its line unreadable.
-- A lone CR ends a line only if the file's first line ends that way, and is otherwise read as a
-  space. Inside quotes it's kept, and doesn't count toward `line N`.
 - A name that's given twice for one point is listed twice.

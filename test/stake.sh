@@ -63,3 +63,9 @@ diff - err <<END
 stations: the list would have over 1,000,000 rows
 line 1: -1+00.00 is before the road's start at 0+00.00
 END
+
+# A line may be any length.
+name=$(head -c 2000000 /dev/zero | tr '\0' x)
+echo "0+00,\"$name\"" > points.csv
+"$PROGRAM" --start 0+00 --length 0 stake 100 --points points.csv > out
+printf '%s\n' $heading "0+00.00 R1,0.00,0.00,0.00,,$name" | cmp - out

@@ -348,7 +348,6 @@ test "padding is dropped from a points file, and the names are otherwise kept" w
       ("", ""),
       (",\n \n , ,\n 12+50 , Sign ,,\n", "Sign"),
       ("\u{feff}\"12+50\", \" Pipe, east \" \n", `"Pipe, east"`),
-      ("12+50,\"Two\nlines\"\n", "\"Two\nlines\""),
       ("12+50,Nail\n12+50 R1,Nail\n", "Nail; Nail"),
       ("12+50,=Ø \u{fffd}\n", "=Ø \u{fffd}"),
     ] {
@@ -416,6 +415,8 @@ test "unreadable and refused lines are reported in the file's order" with scenar
     expect ask_with_points("50", concat([text, "12+50,", [0xd8], "\n22+00,Inlet\n"]))
       == reported(2, [
         "line 1: \"Station\" {not_a_station}",
+        "line 2: a quote isn't closed",
+        "line 3: an unquoted cell contains a quote",
         "line 4: {in_gap}",
         "line 5: 12+50.00 has no name",
         "line 6: 12+50.00 has no name",
@@ -427,26 +428,37 @@ test "unreadable and refused lines are reported in the file's order" with scenar
   })
 }
 
-test "broken quoting ends the report at its line" with scenarios {
+test "the lines after broken quoting are still read" with scenarios {
   with_tool(() => {
     for (name, kind) in [
       (`"Pipe`, csv.ErrorKind.unclosed_quote),
       (`24" pipe`, csv.ErrorKind.bare_quote),
       (`"Big" pipe`, csv.ErrorKind.text_after_quote),
-      ("\"Pipe\n12+75,\"Inlet\"", csv.ErrorKind.text_after_quote),
     ] {
-      expect ask_with_points("50", "22+00,Inlet\n\n12+50,{name}\n13+00,Sign\n")
-        == reported(2, ["line 1: {in_gap}", "line 3: {kind.message()}"])
+      expect ask_with_points("50", "22+00,Inlet\n\n12+50,{name}\n12+75, \"Inlet\"\n22+00,Sign\n")
+        == reported(2, ["line 1: {in_gap}", "line 3: {kind.message()}", "line 5: {in_gap}"])
     }
   })
 }
 
-test "a lone CR ends a line only if the first line ends that way" with scenarios {
+test "a line ends even inside quotes" with scenarios {
   with_tool(() => {
-    expect ask_with_points("50", "12+50,\"Two\rlines\"\r\r22+00,Inlet\r")
-      == reported(1, ["line 3: {in_gap}"])
-    expect ask_with_points("50 --from 12+50 --to 12+50", "12+50,\"A\rB\"\n12+50,Big\rpipe\n")
-      == listed("12+50.00 R1,250.00,0.00,0.00,,\"A\rB; Big pipe\"")
+    for ending in ["\n", "\r\n", "\r"] {
+      expect ask_with_points("50", "12+50,\"Two{ending}lines\"\r\r22+00,Inlet\r") == reported(2, [
+        "line 1: a quote isn't closed",
+        "line 2: an unquoted cell contains a quote",
+        "line 4: {in_gap}",
+      ])
+    }
+  })
+}
+
+test "a byte order mark is dropped only at the file's start" with scenarios {
+  with_tool(() => {
+    expect ask_with_points("50", "\u{feff}12+50,\"Pipe\n\u{feff}12+60,Sign\n")
+      == reported(2, ["line 1: a quote isn't closed", "line 2: \"\u{feff}12+60\" {not_a_station}"])
+    expect ask_with_points("50", "\n\u{feff}12+60,Sign\n")
+      == reported(2, ["line 2: \"\u{feff}12+60\" {not_a_station}"])
   })
 }
 

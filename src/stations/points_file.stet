@@ -5,7 +5,7 @@ import stations { Label }
 
 pub data BadLine { number: Int, reason: Text }
 
-// `points[i]` begins on line `line_numbers[i]`.
+// `points[i]` is on line `line_numbers[i]`.
 pub data PointsFile {
   points: List<NamedPoint> = [],
   line_numbers: List<Int> = [],
@@ -14,38 +14,42 @@ pub data PointsFile {
 
 type Unreadable { reason: Text }
 
+const byte_order_mark = "\u{feff}"
+
 // What `utf8_lossy` puts in place of bytes that aren't UTF-8.
 const replacement_char = "\u{fffd}"
 
-// Carries on past a bad line, so that all of them can be reported. Only broken quoting stops it,
-// since there's then no telling where the next line begins.
+// Carries on past a bad line, so that all of them can be reported.
 pub fn read(bytes: [u8]) -> PointsFile {
   is_utf8 = bytes.utf8() is not none
-  leniency = csv.Leniency { trim_around_quotes: true, allow_lone_cr: true }
-  text = csv.repair(bytes.utf8_lossy(), ',', leniency)
+  text = bytes.utf8_lossy().replace("\r\n", "\n").replace("\r", "\n")
 
-  var file = PointsFile {}, reader = csv.reader(text, ',')
-  loop {
-    has_row = reader.next() catch broken {
-      // A quote that isn't closed may only be noticed at a later one, so this blames the row's
-      // first line.
-      file.unreadable.push(BadLine { number: reader.line, reason: "{broken.kind.message()}" })
-      break
-    }
+  // Each line is read by itself, since in CSV an open quote would swallow the lines after it.
+  var file = PointsFile {}, number = 0
+  for line in text.trim_prefix(byte_order_mark).split('\n') {
+    number += 1
+    if line.is_blank() { continue }
 
-    if not has_row { break }
-    if reader.row.all(cell => cell.is_blank()) { continue }
-
-    point = read_point(reader.row, is_utf8) catch e {
-      file.unreadable.push(BadLine { number: reader.line, reason: e.reason })
+    found = read_line(line, is_utf8) catch e {
+      file.unreadable.push(BadLine { number, reason: e.reason })
       continue
     }
 
-    file.points.push(point)
-    file.line_numbers.push(reader.line)
+    file.points.push(found else continue)
+    file.line_numbers.push(number)
   }
 
   file
+}
+
+// Returns none for a row of empty cells.
+fn read_line(line: Str, is_file_utf8: Bool) -> NamedPoint? fails Unreadable {
+  // The line feed keeps csv from dropping a byte order mark that isn't at the file's start.
+  text = csv.repair("\n{line}", ',', csv.Leniency { trim_around_quotes: true })
+  var reader = csv.reader(text, ',')
+  has_row = reader.next() catch broken { fail Unreadable { reason: "{broken.kind.message()}" } }
+  if not has_row or reader.row.all(cell => cell.is_blank()) { return none }
+  read_point(reader.row, is_file_utf8)
 }
 
 fn read_point(cells: [Text], is_file_utf8: Bool) -> NamedPoint fails Unreadable {
