@@ -39,6 +39,11 @@ test "a caller can look at a road, and convert both ways" {
   expect road.to_distance(label(3900, 3)) == 2600
 }
 
+test "a caller's road may have the same equation twice" {
+  twice = Equation { back: station(1000), ahead: station(800) }
+  expect Road(station(0), 3000, [twice, twice]).to_distance(label(1500)) == 1900
+}
+
 test "a caller gets the candidates, with or without a refusal" {
   candidates: List<Candidate> = [
     Candidate { label: label(3900, 2), distance: 2400 },

@@ -156,6 +156,17 @@ test "a second start or length is refused, wherever it's given" with scenarios {
   })
 }
 
+test "an equation that's pasted twice is refused" with scenarios {
+  command = "--start 0+00 --length 3000 to-distance 15+00 -e 10+00=8+00"
+  with_tool(() => {
+    expect run_command("{command} -e 10+00=9+00") == printed("1800.00")
+    for rest in ["-e 10+00=8+00", "-e 9+00=9+50 -e 10+00.00=8+00"] {
+      expect run_command("{command} {rest}")
+        == failed(2, "equation 10+00.00=8+00.00 is given twice")
+    }
+  })
+}
+
 test "equations may be given on both sides of the command" with scenarios {
   with_tool(() => {
     expect ask("to-station 4000 -e 50+00=60+00") == printed("63+00.00 R4")
