@@ -43,6 +43,18 @@ StakeOptions is cli.Cli {
 const exit_refused: u8 = 1
 const exit_bad_input: u8 = 2
 
+spec fn are_distinct(equations: [Equation]) -> Bool {
+  every i in 0..equations.size {
+    every earlier in 0..i { equations[earlier] != equations[i] }
+  }
+}
+
+fn read_road(start: Station, length: Feet, equations: [Equation]) -> Road {
+  claim succeeds == (are_distinct(equations) and roads.is_road(start, length, equations))
+
+  Road(start, length, equations)
+}
+
 type BadLabel { written: Text }
 
 // A label has a space in it, so it's one argument if it's quoted, and two if it isn't.
@@ -105,7 +117,7 @@ fn staking_list(road: Road, interval: Feet, asked: StakeOptions) -> Text {
 }
 
 fn answer(options: Options) -> Text {
-  road = Road(options.start, options.length, options.equations)
+  road = read_road(options.start, options.length, options.equations)
   match options.command {
     :to_station(distance) => "{road.to_station(distance)}"
     :to_distance(station, region) => "{road.to_distance(read_label(station, region))}"

@@ -179,6 +179,38 @@ fn ask_about(plan: Plan, question: Str) -> CommandResult {
   run_command("{options} {question}")
 }
 
+// What every command has to print for a plan that repeats an equation.
+fn repeat_refusal(plan: Plan) -> CommandResult? {
+  for i, (back, ahead) in plan.equations {
+    if plan.equations[..i].has((back, ahead)) {
+      return failed(2, "equation {station_of(back)}={station_of(ahead)} is given twice")
+    }
+  }
+
+  none
+}
+
+// With so few stations, equations are often the same, and often differ on just one side.
+type Tiny = Int where -1 <= it <= 2
+
+test "a repeated equation is reported in place of any other fault, and only if there is one" (
+  start: Tiny,
+  length: NearZero,
+  pairs: List<(Tiny, Tiny)>,
+) with scenarios {
+  plan = Plan { start, length, equations: pairs.map(((back, ahead)) => (Int(back), Int(ahead))) }
+  with_tool(() => {
+    for question in ["regions", "to-station 0", "to-distance 0+00", "stake 1"] {
+      given = ask_about(plan, question)
+      if repeat_refusal(plan) is some(refusal) {
+        expect given == refusal
+      } else {
+        expect not given.stderr.contains("twice")
+      }
+    }
+  })
+}
+
 // What `to-distance` has to print for a label, going by the stakes alone.
 fn staked_answer(stakes: [Stake], label: Label) -> CommandResult {
   named = walk.named_by(stakes, label)
