@@ -42,6 +42,8 @@
 - After a jump backward, a refused station may be in several gaps, or beyond an end as well. The
   refusal names the first such gap along the road, or else the start, or else the end.
 - The command refuses a second `--start` or `--length`, even one with the same value.
+- The repeated equation that the command names is the first that matches an earlier one. So of four
+  equations A, B, B and A, it names B.
 - `stake` reports all that it can in one run: the interval, `--from`, `--to`, a list that's too
   long, and then the bad lines of the points file. It exits with 2 if any of them calls for that, so
   a list that's too long even without its refused points exits with 2. An argument, a file or a road

@@ -66,6 +66,10 @@ stations: 22+00.00 is in the gap left by equation 20+00.00=25+00.00
 It exits with 1 if it refuses a conversion, and with 2 if it can't read an argument or the road
 can't exist.
 
+It also exits with 2 if two equations have the same back and ahead stations, wherever they stand and
+however they're written. It names the first repeat as given twice, in place of any other fault of
+the road. The library accepts such a road, since one can exist.
+
 ### A staking list
 `stake INTERVAL [--from STATION] [--to STATION] [--points FILE]` prints the stakes of a stretch as
 CSV. There's a row for each end, each station that's a multiple of INTERVAL feet, both stations of

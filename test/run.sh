@@ -10,31 +10,35 @@ expect_equal() {
   [ "$1" = "$2" ] || { echo "expected '$2', but got '$1'"; exit 1; }
 }
 
-# Every region runs from 0+00 to 1+00, so each station names 20,001 points.
-equations=$(yes -- -e1+00=0+00 | head -n 20000)
-stations() { "$PROGRAM" --start 0+00 --length 2000100 $equations "$@"; }
+# Every region is 1,000 ft long, and its stations are 0.01 ft above those of the one before. So no
+# equation is repeated, and 5+00 names 20,001 points.
+equations=$(seq 20000 | awk '
+  function station(n) { return sprintf("%d+%02d.%02d", n / 10000, n / 100 % 100, n % 100) }
+  { print "-e" station(100000 + $1 - 1) "=" station($1) }
+')
+stations() { "$PROGRAM" --start 0+00 --length 20001000 $equations "$@"; }
 
 # What one command prints, the other reads: at both ends, and at and around an equation.
-for distance in 0.00 99.99 100.00 100.01 1999999.99 2000000.00 2000100.00; do
+for distance in 0.00 999.99 1000.00 1000.01 19999999.99 20000000.00 20001000.00; do
   expect_equal "$(stations to-distance $(stations to-station $distance))" $distance
 done
 
 code=0
-stations to-distance 0+50 > out 2> err || code=$?
+stations to-distance 5+00 > out 2> err || code=$?
 expect_equal $code 1
 expect_equal "$(cat out)" ""
-expect_equal "$(grep -c '^  0+50.00 R' err)" 20001
-expect_equal "$(tail -n 1 err)" "  0+50.00 R20001 at 2000050.00 ft"
+expect_equal "$(grep -c '^  5+00.00 R' err)" 20001
+expect_equal "$(tail -n 1 err)" "  5+00.00 R20001 at 20000300.00 ft"
 
-# Region Rn begins 100 ft after the one before it, and no line is missing, repeated or out of order.
-seq 20001 | awk '{ printf "  0+50.00 R%d at %d.00 ft\n", $1, $1 * 100 - 50 }' > listed
+# Each is 999.99 ft after the one before it, and no line is missing, repeated or out of order.
+seq 20001 | awk '{ printf "  5+00.00 R%d at %.2f ft\n", $1, 500 + ($1 - 1) * 999.99 }' > listed
 tail -n +2 err | cmp - listed
 
-# Every equation spans 0+50, so BK rules out only the last region, and AH only the first.
+# Every equation spans 5+00, so BK rules out only the last region, and AH only the first.
 for side in 'BK $d' 'AH 1d'; do
   set -- $side
   code=0
-  stations to-distance 0+50 $1 > out 2> err || code=$?
+  stations to-distance 5+00 $1 > out 2> err || code=$?
   expect_equal $code 1
   expect_equal "$(cat out)" ""
   sed $2 listed > marked
@@ -42,3 +46,10 @@ for side in 'BK $d' 'AH 1d'; do
 done
 
 expect_equal "$(stations regions | grep -c '^R')" 20001
+
+# A repeat is found however far it is from the equation that it repeats.
+code=0
+stations -e 10+00=0+00.01 regions > out 2> err || code=$?
+expect_equal $code 2
+expect_equal "$(cat out)" ""
+expect_equal "$(cat err)" "stations: equation 10+00.00=0+00.01 is given twice"

@@ -43,13 +43,17 @@ $heading
 900000000000+00.00 R1,90000000000000.00,40.00,40.00,,
 END
 
-# 100,000 points come in reverse order, on a road with 20,000 equations. Each region runs from 0+00
-# to 1+00, and has five of them.
-equations=$(yes -- -e1+00=0+00 | head -n 20000)
-seq 100000 -1 1 | awk '{ printf "0+%d0 R%d,P%d\n", ($1 - 1) % 5 + 1, ($1 + 4) / 5, $1 }' > points.csv
-"$PROGRAM" --start 0+00 --length 2000100 $equations stake 100 --points points.csv > out
-[ "$(wc -l < out)" = $((1 + 2 * 20001 + 100000)) ]
-[ "$(tail -n 1 out)" = "1+00.00 R20001,2000100.00,100.00,2000100.00,," ]
+# 100,000 points come in reverse order, on a road with 20,000 equations. Each region is 1,000 ft long
+# and has five of them. Its stations are 0.01 ft above those of the one before, so all but the first
+# have 10+00 between their ends.
+equations=$(seq 20000 | awk '
+  function station(n) { return sprintf("%d+%02d.%02d", n / 10000, n / 100 % 100, n % 100) }
+  { print "-e" station(100000 + $1 - 1) "=" station($1) }
+')
+seq 100000 -1 1 | awk '{ printf "5+%d0 R%d,P%d\n", ($1 - 1) % 5 + 1, ($1 + 4) / 5, $1 }' > points.csv
+"$PROGRAM" --start 0+00 --length 20001000 $equations stake 1000 --points points.csv > out
+[ "$(wc -l < out)" = $((1 + 2 * 20001 + 20000 + 100000)) ]
+[ "$(tail -n 1 out)" = "12+00.00 R20001,20001000.00,200.00,20001000.00,," ]
 seq 100000 | sed 's/^/P/' > names
 grep -o 'P.*' out | cmp - names
 

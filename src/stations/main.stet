@@ -49,8 +49,17 @@ spec fn are_distinct(equations: [Equation]) -> Bool {
   }
 }
 
+type GivenTwice { equation: Equation }
+
+// The library accepts a repeated equation, since such a road can exist. On a command line it's more
+// likely to have been pasted twice, which would move every later station.
 fn read_road(start: Station, length: Feet, equations: [Equation]) -> Road {
   claim succeeds == (are_distinct(equations) and roads.is_road(start, length, equations))
+
+  var seen = Set<Equation>()
+  for equation in equations {
+    if not seen.add(equation) { fail GivenTwice { equation } }
+  }
 
   Road(start, length, equations)
 }
@@ -163,6 +172,7 @@ fn main() -> u8 {
       roads.Refusal(refusal) => report(exit_refused, "{refusal}")
       roads.OffRoad(off_road) => report(exit_refused, "{off_road}")
       roads.BadRoad(bad_road) => report(exit_bad_input, "{bad_road}")
+      GivenTwice(twice) => report(exit_bad_input, "equation {twice.equation} is given twice")
       BadLabel(bad) => report(exit_bad_input, points_file.not_a_station(bad.written))
       io.Error(unread) => report(exit_bad_input, "{unread}")
       BadStaking(bad) => report_staking(bad.problems, bad.file)

@@ -231,6 +231,11 @@ test "the command converts a station as the walk does" (legs: Legs, units: NearZ
   stakes = walk.walk(plan)
   station = station_of(units)
   with_tool(() => {
+    if repeat_refusal(plan) is some(refusal) {
+      expect ask_about(plan, "to-distance {station}") == refusal
+      return
+    }
+
     expect ask_about(plan, "to-distance {station}") == staked_answer(stakes, Label { station })
     for region in 1..=legs.size + 1 {
       label = Label { station, region }
@@ -249,6 +254,11 @@ test "the command finds each region where the walk does" (legs: Legs) with scena
   stakes = walk.walk(plan)
   with_tool(() => {
     listing = ask_about(plan, "regions")
+    if repeat_refusal(plan) is some(refusal) {
+      expect listing == refusal
+      return
+    }
+
     rows = listing.stdout.lines()
     expect listing.exit_code == 0 and rows.size == legs.size + 1
 
