@@ -73,6 +73,11 @@ test "a caller can read, print and convert a marked station" {
   expect sample_road().to_distance(marked) == 2400
 }
 
+test "a caller can read a marked equation, which prints back side first" {
+  written = each("25+00 AH = 20+00 BK", "20+00 BK = 25+00 AH", "25+00AH=20+00BK")
+  expect Equation.read(written) is some(equation) and "{equation}" == "20+00.00=25+00.00"
+}
+
 test "a caller gets the details of a marked station's refusal" {
   expect refusal_of(Label { station: station(1250), mark: :back })
     == :not_spanned(station(1250), :back)

@@ -160,9 +160,40 @@ test "an equation that's pasted twice is refused" with scenarios {
   command = "--start 0+00 --length 3000 to-distance 15+00 -e 10+00=8+00"
   with_tool(() => {
     expect run_command("{command} -e 10+00=9+00") == printed("1800.00")
-    for rest in ["-e 10+00=8+00", "-e 9+00=9+50 -e 10+00.00=8+00"] {
+    for rest in ["-e 10+00=8+00", "-e 9+00=9+50 -e 10+00.00=8+00", "-e 8+00AH=10+00BK"] {
       expect run_command("{command} {rest}")
         == failed(2, "equation 10+00.00=8+00.00 is given twice")
+    }
+  })
+}
+
+fn ask_past(equation: Str) -> CommandResult {
+  run_command("--start 10+00 --length 4000 -e '{equation}' -e 40+00=38+00 to-distance 30+00")
+}
+
+test "an equation's marks say which side is which" with scenarios {
+  with_tool(() => {
+    for equation in ["25+00 AH = 20+00 BK", "20+00 BK = 25+00 AH", "25+00AH=20+00BK"] {
+      expect ask_past(equation) == printed("1500.00")
+    }
+
+    expect ask_past("25+00=20+00") == printed("2500.00")
+  })
+}
+
+test "an equation with a lone, doubled or misspelled mark, or a region, exits with 2"
+    with scenarios {
+  misfit = "--equation must be two stations, BACK=AHEAD, such as 20+00=25+00 (see --help)"
+  with_tool(() => {
+    for equation in [
+      "20+00 BK=25+00",
+      "20+00=25+00 AH",
+      "20+00 BK=25+00 BK",
+      "20+00 bk=25+00 ah",
+      "20+00 R1=25+00 R2",
+    ] {
+      expect ask_past(equation) == failed(2, misfit)
+      expect Equation.read(equation) is none
     }
   })
 }
