@@ -6,7 +6,7 @@ must not panic
 
 part lemmas/roads
 
-import ./stations { Feet, Label, Mark, RegionNumber, Station, spells_station }
+import ./stations { Feet, Label, Mark, RegionNumber, Station, spells_label, spells_station }
 
 // One point, which is reached as station `back` and is left as station `ahead`.
 pub data Equation { back: Station, ahead: Station }
@@ -24,13 +24,20 @@ pub Equation is FromText {
   }
 }
 
-// Whether `text` has the back station on the left of its =, and the ahead one on the right.
+// Whether `text` is one of the ways to write `equation`.
 pub spec fn spells_equation(text: [u8], equation: Equation) -> Bool {
   any at in 0..text.size {
-    text[at] == '='
-      and spells_station(text[..at].trim(), equation.back)
-      and spells_station(text[at + 1..].trim(), equation.ahead)
+    text[at] == '=' and are_sides(text[..at].trim(), text[at + 1..].trim(), equation)
   }
+}
+
+// Without marks, the back station is on the left. With them, it's the one that has BK.
+pub spec fn are_sides(left: [u8], right: [u8], equation: Equation) -> Bool {
+  back = Label { station: equation.back, mark: :back }
+  ahead = Label { station: equation.ahead, mark: :ahead }
+  spells_station(left, equation.back) and spells_station(right, equation.ahead)
+    or spells_label(left, back) and spells_label(right, ahead)
+    or spells_label(left, ahead) and spells_label(right, back)
 }
 
 // A text is read as the equation that it spells, and is refused if it spells none.

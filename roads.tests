@@ -24,6 +24,22 @@ test "the back station is on the left" (back: Station, ahead: Station) {
   expect "{Equation { back, ahead }}" == "{back}={ahead}"
 }
 
+test "a marked equation is the same as one that's back side first without marks" (
+  back: Station,
+  ahead: Station,
+) {
+  (space, equals) = (each(" ", ""), each("=", " = ", "\t="))
+  expect Equation.read("{back}{space}BK{equals}{ahead}{space}AH") == Equation { back, ahead }
+  expect Equation.read("{ahead}{space}AH{equals}{back}{space}BK") == Equation { back, ahead }
+}
+
+test "an equation has both marks or neither, and no region" {
+  endings = ["", " BK", " AH", " bk", " ah", " R1", " R1 BK", " AH BK"]
+  (left, right) = (each(endings), each(endings))
+  is_readable = [("", ""), (" BK", " AH"), (" AH", " BK")].has((left, right))
+  expect (Equation.read("20+00{left}=25+00{right}") is not none) == is_readable
+}
+
 test "a printed equation reads back as itself" (equation: Equation) {
   expect Equation.read("{equation}") == equation
 }
