@@ -27,6 +27,7 @@
     An equation spans its two stations and all those between them.
 11. **Marks change no answer for a station that has none.** Answers are always written with regions.
 12. **Each line of a points file that isn't blank is read as one point, or reported as bad.**
+13. **A marked equation gives the same road as that equation written back side first without marks.**
 
 ## Other rules
 - A station has exactly two digits of feet after its `+`. `12+5`, `1+250` and a bare `1250` are

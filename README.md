@@ -9,7 +9,8 @@ names none is refused. It also makes the staking list for a stretch of road.
 - A **distance** is in feet from the road's start. All numbers are exact to 0.01 ft, and a finer one
   is refused, not rounded.
 - A **station** is `12+50` (1,250 feet), `12+50.25` or `-0+50`.
-- An **equation** is `BACK=AHEAD`. Give a road's equations in the order that they're met.
+- An **equation** is `BACK=AHEAD`, unless it has marks. Give a road's equations in the order that
+  they're met.
 - The **regions** between equations are R1, R2 and so on, written as in `12+50 R2` or `12+50R2`.
 - The point at an equation has both its back and its ahead station. Either converts to its distance,
   and the distance converts to the ahead one.
@@ -25,8 +26,12 @@ If several equations span it, and it names more than one point in this way, it's
 of those points, and needs a region.
 
 A mark is in capitals, and a station has one mark or one region at most. Marks work in
-`to-distance`, `--from`, `--to`, a points file and the library, but not in `--start` or `-e`.
+`to-distance`, `--from`, `--to`, `-e`, a points file and the library, but not in `--start`.
 Answers and staking lists are always written with regions.
+
+In an equation, one station has `BK` and the other `AH`, in either order, and the marks say which is
+which. So `25+00 AH = 20+00 BK` is `20+00=25+00`. A lone mark, the same mark twice or a region is
+unreadable. An equation always prints back side first, without marks.
 
 ## Limits
 - **Stations only count up.** Within a region, they can't fall as the road goes on.
@@ -148,7 +153,9 @@ Proved about the notation, for every text and value:
 - A station is read exactly when it has that form, with two digits of feet, and is neither finer
   than 0.01 ft nor too large to hold (about 9 × 10¹⁶ ft). Nothing is rounded.
 - A label, which is a station with any region or mark, is read just as it's written, or is refused.
-- The left side of a written equation is its back station, and the right side its ahead one.
+- An equation is read exactly when it's two stations with no marks, or one with `BK` and one with
+  `AH`. Its back station is the one with `BK`, or else the left one, and the other is its ahead one.
+  So a marked equation is the same as that equation written back side first without marks.
 - A printed station, label or equation follows those same rules, and reads back as itself.
 
 Proved about the conversions, for every input to the library:

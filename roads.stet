@@ -19,8 +19,19 @@ pub Equation is FromText {
   misfit = "must be two stations, BACK=AHEAD, such as 20+00=25+00"
 
   fn read(text: Str) -> Equation? {
-    (back, ahead) = text.cut('=')
-    Equation { back: try Station.read(back.trim()), ahead: try Station.read((try ahead).trim()) }
+    (before, after) = text.cut('=')
+    left = try Label.read(before.trim())
+    right = try Label.read((try after).trim())
+    if left.region is not none or right.region is not none { return none }
+
+    match (left.mark, right.mark) {
+      (none, none) | (some(:back), some(:ahead)) => Equation {
+        back: left.station,
+        ahead: right.station,
+      }
+      (some(:ahead), some(:back)) => Equation { back: right.station, ahead: left.station }
+      else => none
+    }
   }
 }
 
@@ -44,13 +55,15 @@ pub spec fn are_sides(left: [u8], right: [u8], equation: Equation) -> Bool {
 pub proof fn equation_is_read_as_spelled(text: Str, equation: Equation) {
   claim (Equation.read(text) == equation) == spells_equation(text, equation)
 
-  if text.find('=') is some(at) {
-    stations.station_is_read_as_spelled(text[..at].trim(), equation.back)
-    stations.station_is_read_as_spelled(text[at + 1..].trim(), equation.ahead)
-  }
+  if text.find('=') is some(at) { sides_are_read_as_spelled(text, at, equation) }
 
+  // The reader cuts at the first =, and no later one could divide the sides.
   prove every at in 0..text.size {
-    if spells_station(text.bytes[..at].trim(), equation.back) { not text.bytes[..at].has('=') }
+    if are_sides(text.bytes[..at].trim(), text.bytes[at + 1..].trim(), equation) {
+      not text.bytes[..at].has('=')
+    }
+  } by {
+    left_side_has_no_equals(text.bytes[..at].trim(), text.bytes[at + 1..].trim(), equation)
   }
 }
 

@@ -16,7 +16,7 @@ test "an equation is written as its back and ahead stations" {
   expect Equation.read(each("20+00=25+00", "20+00 = 25+00"))
     == Equation { back: station("20+00"), ahead: station("25+00") }
   expect Equation.read(each("20+00", "20+00=", "=25+00", "1+00=2+00=3+00", "2000=2500")) is none
-  expect Equation.read(each("20+00 BK=25+00", "20+00=25+00AH", "20+00 BK = 25+00 AH")) is none
+  expect Equation.read(each("20+00 BK=25+00", "20+00=25+00AH")) is none
 }
 
 test "the back station is on the left" (back: Station, ahead: Station) {

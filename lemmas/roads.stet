@@ -8,6 +8,37 @@ proof fn station_is_trimmed(text: [u8], station: Station) {
   claim text.trim() == text
 }
 
+proof fn sides_are_read_as_spelled(text: Str, at: Int, equation: Equation) {
+  require text.find('=') == at
+
+  claim (Equation.read(text) == equation)
+    == are_sides(text[..at].trim(), text[at + 1..].trim(), equation)
+
+  (left, right) = (text[..at].trim(), text[at + 1..].trim())
+  side_is_read_as_spelled(left, equation.back)
+  side_is_read_as_spelled(left, equation.ahead)
+  side_is_read_as_spelled(right, equation.back)
+  side_is_read_as_spelled(right, equation.ahead)
+}
+
+proof fn side_is_read_as_spelled(side: Str, station: Station) {
+  spec back = Label { station, mark: :back }
+  spec ahead = Label { station, mark: :ahead }
+  claim (Label.read(side) == Label { station }) == spells_station(side, station)
+  claim (Label.read(side) == back) == spells_label(side, back)
+  claim (Label.read(side) == ahead) == spells_label(side, ahead)
+
+  stations.label_is_read_as_spelled(side, Label { station })
+  stations.label_is_read_as_spelled(side, back)
+  stations.label_is_read_as_spelled(side, ahead)
+}
+
+proof fn left_side_has_no_equals(left: [u8], right: [u8], equation: Equation) {
+  require are_sides(left, right, equation)
+
+  claim not left.has('=')
+}
+
 proof fn candidate_is_one_line(candidate: Candidate) {
   claim not "  {candidate.label} at {candidate.distance} ft".has('\n')
 }

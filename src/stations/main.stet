@@ -12,7 +12,7 @@ import ./points_file { BadLine, PointsFile }
 data Options {
   start: Station,             // the station at the road's start, such as 10+00
   length: Feet,               // the road's true length
-  equations: List<Equation>,  // an equation, in order along the road
+  equations: List<Equation>,  // an equation, in order along the road. It may have BK and AH
   command: Command,
 }
 

@@ -75,14 +75,14 @@ test "a mark doesn't reach past the end of a road that ends in an overlap" with 
   })
 }
 
-test "a mark that's misspelled, doubled or in a road's options exits with 2" with scenarios {
+test "a mark that's misspelled, doubled or in --start exits with 2" with scenarios {
   with_tool(() => {
     expect ask("to-distance 39+00 bk") == failed(2, "\"39+00 bk\" {not_a_station}")
     expect ask("to-distance '39+00 R2' BK") == failed(2, "\"39+00 R2 BK\" {not_a_station}")
     expect ask("to-distance '39+00 AH BK'") == failed(2, "\"39+00 AH BK\" {not_a_station}")
     expect run_command("--start '10+00 AH' --length 100 regions")
       == failed(2, "--start must be a station, such as 12+50 or 12+50.25 (see --help)")
-    expect ask("-e 45+00BK=46+00AH regions")
+    expect ask("-e 45+00AH=46+00AH regions")
       == failed(2, "--equation must be two stations, BACK=AHEAD, such as 20+00=25+00 (see --help)")
   })
 }
