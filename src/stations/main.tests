@@ -596,3 +596,18 @@ test "one file may end its lines in LF, CR and CR LF" with scenarios {
     expect ask_with_points(short_stretch, file) == listed(rows.join("\n"))
   })
 }
+
+const no_points = "\"points.csv\" has no points"
+
+test "an empty points file doesn't pass for a good one" with scenarios {
+  with_tool(() => {
+    for file in ["", "\u{feff}", "\n,,\n"] {
+      expect ask_with_points(short_stretch, file) == failed(2, no_points)
+    }
+
+    expect ask_with_points(short_stretch, "12+5,Sign\n")
+      == reported(2, ["line 1: \"12+5\" {not_a_station}"])
+    expect ask_with_points(short_stretch, "30+00,Sign\n")
+      == listed("12+00.00 R1,200.00,0.00,0.00,,\n13+00.00 R1,300.00,100.00,100.00,,")
+  })
+}
