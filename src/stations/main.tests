@@ -611,3 +611,28 @@ test "an empty points file doesn't pass for a good one" with scenarios {
       == listed("12+00.00 R1,200.00,0.00,0.00,,\n13+00.00 R1,300.00,100.00,100.00,,")
   })
 }
+
+table Filler     | text: Str {
+  comma          | ","
+  space          | " "
+  tab            | "\t"
+  no_break_space | "\u{a0}"
+  quoted_cell    | `," ",`
+  lf             | "\n"
+  cr             | "\r"
+}
+
+test "a file is reported alone as having no points, until it has a line that isn't blank" (
+  fillers: List<Filler>,
+  has_byte_order_mark: Bool,
+) with scenarios {
+  var blank: Text = if has_byte_order_mark { "\u{feff}" } else { "" }
+  for filler in fillers { blank += filler.text }
+  with_tool(() => {
+    for options in [short_stretch, "0 --from 22+00 --to 39+00"] {
+      expect ask_with_points(options, blank) == failed(2, no_points)
+    }
+
+    expect ask_with_points(short_stretch, "{blank}\n30+00,Sign") == ask("stake {short_stretch}")
+  })
+}
