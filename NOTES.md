@@ -48,7 +48,7 @@
 - `stake` reports all that it can in one run: the interval, `--from`, `--to`, a list that's too
   long, and then the bad lines of the points file. It exits with 2 if any of them calls for that, so
   a list that's too long even without its refused points exits with 2. An argument, a file or a road
-  that can't be read is reported alone.
+  that can't be read is reported alone. The road comes first, so its fault hides an empty file.
 - `line N` counts every line of the points file, blank ones too. So CR CR LF ends two lines.
 - A points file is UTF-8, and a line that isn't is unreadable. Tabs at the ends of a cell are dropped
   like spaces, and so are spaces around its quotes. A quote inside a cell that isn't quoted is broken

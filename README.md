@@ -106,11 +106,12 @@ with `=`, for a formula.
 FILE has to be UTF-8. It has no heading and one point to a line, in any order. Each LF, CR LF or lone
 CR ends a line, even inside quotes. So a name can't have a line break, and a quote that isn't closed
 on its own line makes that line unreadable. Each station has to convert against the whole road, and
-those outside the stretch are then left out.
+those outside the stretch are then left out, even if that's all of them. But a file with no lines, or
+only blank ones, is reported alone as having no points.
 
 A failure prints no list, and reports each bad line as `line N: ` and the reason. It exits with 2 for
-anything unreadable, a repeated option, an INTERVAL that isn't above zero or a list that's too long,
-and otherwise with 1.
+anything unreadable, a file with no points, a repeated option, an INTERVAL that isn't above zero or a
+list that's too long, and otherwise with 1.
 
 ## The library
 stations.stet has the notation, roads.stet the conversions, and staking.stet the staking list. To use

@@ -107,14 +107,22 @@ fn staking_csv(rows: [Row]) -> Text {
   writer.take_text().trim_suffix("\n")
 }
 
+type NoPoints { file_name: Text }
+
+// A file with nothing in it may have been emptied by mistake, as `--points p.csv > p.csv` does.
+fn read_points(given: cli.File) -> PointsFile {
+  file = points_file.read(io.read(given.path()))
+  if file.points.is_empty() and file.unreadable.is_empty() {
+    fail NoPoints { file_name: "{given}" }
+  }
+
+  file
+}
+
 type BadStaking { problems: List<Problem>, file: PointsFile }
 
 fn staking_list(road: Road, interval: Feet, asked: StakeOptions) -> Text {
-  file = if asked.points is some(given) {
-    points_file.read(io.read(given.path()))
-  } else {
-    PointsFile {}
-  }
+  file = if asked.points is some(given) { read_points(given) } else { PointsFile {} }
 
   // The readable lines are converted even if others aren't, so that one run reports them all.
   rows = staking.stake(road, interval, asked.from, asked.to, file.points) catch no_list {
@@ -175,6 +183,7 @@ fn main() -> u8 {
       GivenTwice(twice) => report(exit_bad_input, "equation {twice.equation} is given twice")
       BadLabel(bad) => report(exit_bad_input, points_file.not_a_station(bad.written))
       io.Error(unread) => report(exit_bad_input, "{unread}")
+      NoPoints(empty) => report(exit_bad_input, "{empty.file_name} has no points")
       BadStaking(bad) => report_staking(bad.problems, bad.file)
     }
   }

@@ -429,7 +429,6 @@ test "named points get rows, however a spreadsheet ends their lines" with scenar
 test "padding is dropped from a points file, and the names are otherwise kept" with scenarios {
   with_tool(() => {
     for (file, cell) in [
-      ("", ""),
       (",\n \n , ,\n 12+50 , Sign ,,\n", "Sign"),
       ("\u{feff}\"12+50\", \" Pipe, east \" \n", `"Pipe, east"`),
       ("12+50,Nail\n12+50 R1,Nail\n", "Nail; Nail"),
@@ -597,7 +596,7 @@ test "one file may end its lines in LF, CR and CR LF" with scenarios {
   })
 }
 
-const no_points = "\"points.csv\" has no points"
+const no_points = "points.csv has no points"
 
 test "an empty points file doesn't pass for a good one" with scenarios {
   with_tool(() => {
