@@ -123,3 +123,19 @@ test "a caller gets each problem that stops a staking list" {
     and no_list.problems == problems
     and "{no_list}" == message
 }
+
+test "a printed staking refusal says what each reason is about" {
+  points = [
+    NamedPoint { label: label(1250), name: "Culvert" },
+    NamedPoint { label: label(3900, 9), name: "Inlet" },
+  ]
+
+  message = """
+    from: 22+00.00 is in the gap left by equation 20+00.00=25+00.00
+    to: there's no R9: the road ends in R3
+    point 2: there's no R9: the road ends in R3
+    """
+  expect staking.stake(sample_road(), 100, label(2200), label(4000, 9), points) fails NoList(
+    no_list
+  ) and "{no_list}" == message
+}

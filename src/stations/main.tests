@@ -375,6 +375,18 @@ test "an end of the stretch is refused just as to-distance refuses it" with scen
   })
 }
 
+test "a refused end is reported with its option" with scenarios {
+  message = """
+    --from: 39+00.00 names 2 points, so it needs a region:
+      39+00.00 R2 at 2400.00 ft
+      39+00.00 R3 at 2600.00 ft
+    stations: --to: there's no R9: the road ends in R3
+    """
+  with_tool(() => {
+    expect ask("stake 100 --from 39+00 --to 40+00R9") == failed(1, message)
+  })
+}
+
 test "a bad argument to stake exits with 2, even beside a refused station" with scenarios {
   not_above_zero = "the interval has to be above zero"
   misfit = "must be a station with or without its region, such as 12+50 or 12+50 R2"
