@@ -1,6 +1,6 @@
 import ./roads { Equation }
 import ./stations { Station }
-import ./walk { Legs, Stake, label_of, station_of }
+import ./walk { Legs, NearZero, Stake, label_of, station_of }
 
 // The model picks its rows from a walk that has a stake at every hundredth of a foot. `from` and
 // `to` are distances, as is the number beside each name, and all of them are in hundredths.
@@ -72,6 +72,31 @@ test "named points add the rows that the walk picks" (
 
   expect stake(walk.road_of(plan), Feet.units(interval), label_of(from), label_of(to), points)
     == model_rows(stakes, interval, from.distance, to.distance, named)
+}
+
+// A label with any region or mark, and a station to put in it that may well be on a drawn road.
+data Drawn { label: Label, units: NearZero }
+
+fn near_road(drawn: Drawn) -> Label { Label { ..drawn.label, station: station_of(drawn.units) } }
+
+test "a printed refusal has each reason after the name of what it's about" (
+  legs: Legs,
+  ends: (Drawn, Drawn),
+  drawn_points: List<Drawn>,
+) {
+  road = walk.road_of(walk.plan_of(legs))
+  (from, to) = (near_road(ends.0), near_road(ends.1))
+  points = drawn_points.map(drawn => NamedPoint { label: near_road(drawn), name: "Sign" })
+
+  var subjects: List<(Text, Label)> = [("from", from), ("to", to)], reports = List<Text>()
+  for index, point in points { subjects.push(("point {index + 1}", point.label)) }
+  for (subject, label) in subjects {
+    _ = road.to_distance(label) catch refusal { reports.push("{subject}: {refusal}") }
+  }
+
+  var printed: Text = ""
+  _ = stake(road, 1, from, to, points) catch no_list { printed = "{no_list}" }
+  expect printed == reports.join("\n")
 }
 
 fn station(feet: Feet) -> Station { Station { feet } }

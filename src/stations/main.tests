@@ -364,13 +364,16 @@ test "both ends may be one point, which has two equations" with scenarios {
   })
 }
 
-test "an end of the stretch is refused just as to-distance refuses it" with scenarios {
+test "an end of the stretch is refused by its option, for the reason that to-distance gives"
+    with scenarios {
   with_tool(() => {
     for label in ["39+00", "22+00", "9+00", "54+00", "12+50R2", "12+50R4", "12+50BK", "20+00AH"] {
       refusal = ask("to-distance {label}")
       expect refusal.exit_code == 1
-      expect ask("stake 50 --from {label}") == refusal
-      expect ask("stake 50 --to {label}") == refusal
+      reason = refusal.stderr.trim_prefix("stations: ").trim_suffix("\n")
+      for option in ["--from", "--to"] {
+        expect ask("stake 50 {option} {label}") == failed(1, "{option}: {reason}")
+      }
     }
   })
 }
