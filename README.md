@@ -109,9 +109,10 @@ on its own line makes that line unreadable. Each station has to convert against 
 those outside the stretch are then left out, even if that's all of them. But a file with no lines, or
 only blank ones, is reported alone as having no points.
 
-A failure prints no list, and reports each bad line as `line N: ` and the reason. It exits with 2 for
-anything unreadable, a file with no points, a repeated option, an INTERVAL that isn't above zero or a
-list that's too long, and otherwise with 1.
+A failure prints no list. It reports a refused end as `--from: ` or `--to: ` and the reason, and each
+bad line as `line N: ` and the reason. It exits with 2 for anything unreadable, a file with no
+points, a repeated option, an INTERVAL that isn't above zero or a list that's too long, and
+otherwise with 1.
 
 ## The library
 stations.stet has the notation, roads.stet the conversions, and staking.stet the staking list. To use
@@ -146,6 +147,9 @@ fn main() {
 
 A `Label` may have a `region`, or a `mark` of `:back` or `:ahead`. A marked one prints as
 `39+00.00 BK`. If it names several points, its refusal is `:ambiguous_mark`, and not `:ambiguous`.
+
+A printed `NoList` or `Problem` has `from: `, `to: ` or `point N: ` before the reason for each refused
+station. N counts the points from 1, though the `index` in a `Problem` counts from 0.
 
 ## What's proved, and what's tested
 Proved about the notation, for every text and value:

@@ -39,7 +39,10 @@ pub Problem is Shown {
   fn text(self) -> Text {
     match self {
       :interval_not_above_zero => "the interval has to be above zero"
-      :refused_from(refusal) | :refused_to(refusal) | :refused_point(_, refusal) => "{refusal}"
+      :refused_from(refusal) => "from: {refusal}"
+      :refused_to(refusal) => "to: {refusal}"
+      // A caller can build a Problem with any Int for its index, so the sum needs a wider type.
+      :refused_point(index, refusal) => "point {i128(index) + 1}: {refusal}"
       :too_many_rows => "the list would have over {max_rows.with_commas()} rows"
     }
   }

@@ -117,7 +117,7 @@ test "a caller gets each problem that stops a staking list" {
 
   message = """
     the interval has to be above zero
-    22+00.00 is in the gap left by equation 20+00.00=25+00.00
+    point 1: 22+00.00 is in the gap left by equation 20+00.00=25+00.00
     """
   expect staking.stake(sample_road(), 0, points: points) fails NoList(no_list)
     and no_list.problems == problems

@@ -159,10 +159,12 @@ fn is_bad_input(problem: Problem) -> Bool {
 fn report_staking(problems: [Problem], file: PointsFile) -> u8 {
   var bad_lines = copy file.unreadable
   for problem in problems {
-    if problem is :refused_point(index, refusal) {
-      bad_lines.push(BadLine { number: file.line_numbers[index], reason: "{refusal}" })
-    } else {
-      io.print_error("stations: {problem}")
+    match problem {
+      :interval_not_above_zero | :too_many_rows => io.print_error("stations: {problem}")
+      :refused_from(refusal) => io.print_error("stations: --from: {refusal}")
+      :refused_to(refusal) => io.print_error("stations: --to: {refusal}")
+      :refused_point(index, refusal) =>
+        bad_lines.push(BadLine { number: file.line_numbers[index], reason: "{refusal}" })
     }
   }
 

@@ -396,7 +396,7 @@ test "a bad argument to stake exits with 2, even beside a refused station" with 
   with_tool(() => {
     expect ask("stake 0") == failed(2, not_above_zero)
     expect ask("stake -50") == failed(2, not_above_zero)
-    expect ask("stake 0 --to 22+00") == failed(2, "{not_above_zero}\nstations: {in_gap}")
+    expect ask("stake 0 --to 22+00") == failed(2, "{not_above_zero}\nstations: --to: {in_gap}")
     expect ask("stake 0.005")
       == failed(2, "INTERVAL has to be a number with at most 2 decimal places (see --help)")
     expect ask("stake 50 --from 22+00 --to 12+5") == failed(2, "--to {misfit} (see --help)")
@@ -502,7 +502,7 @@ test "a mark that leaves several points stops a list" with scenarios {
     """
   with_tool(() => {
     expect ask_with_points("100 -e 41+00=38+50 --to 39+00BK", "39+00 BK,Nail\n")
-      == reported(1, ["stations: {refusal}", "line 1: {refusal}"])
+      == reported(1, ["stations: --to: {refusal}", "line 1: {refusal}"])
   })
 }
 
@@ -563,9 +563,9 @@ test "a byte order mark is dropped only at the file's start" with scenarios {
 test "a refused end doesn't hide a bad line, or its exit code" with scenarios {
   with_tool(() => {
     expect ask_with_points("50 --to 22+00", "22+00,Inlet\n")
-      == reported(1, ["stations: {in_gap}", "line 1: {in_gap}"])
+      == reported(1, ["stations: --to: {in_gap}", "line 1: {in_gap}"])
     expect ask_with_points("50 --to 22+00", "12+50\n")
-      == reported(2, ["stations: {in_gap}", "line 1: 12+50.00 has no name"])
+      == reported(2, ["stations: --to: {in_gap}", "line 1: 12+50.00 has no name"])
   })
 }
 
