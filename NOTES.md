@@ -1,10 +1,7 @@
 # Notes
 
 ## Open questions
-- **What does a mark mean when several equations span its station?** The ticket speaks of just one.
-  Here the station names a point for each of them whose region on the marked side has it, and rules
-  1 to 3 then apply. So it's refused if that makes several points, and the refusal lists just those.
-  It's accepted if that makes one, even though another of the equations has no such point.
+None.
 
 ## Rules that must always hold
 1. **A crew is never sent to a guess.** A station that names more than one point is refused unless

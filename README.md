@@ -22,8 +22,8 @@ Near an equation, a station may have a **mark** in place of its region, as in `3
 - `AH` means the station in the region just ahead of that equation.
 
 A marked station is refused if no equation spans it, or if the region on that side doesn't have it.
-If several equations span it, and it names more than one point in this way, it's refused with a list
-of those points, and needs a region.
+If several equations span it, it's accepted if it names just one point in this way. If it names more,
+it's refused with a list of those points, and needs a region.
 
 A mark is in capitals, and a station has one mark or one region at most. Marks work in
 `to-distance`, `--from`, `--to`, `-e`, a points file and the library, but not in `--start`.
@@ -36,7 +36,10 @@ unreadable. An equation always prints back side first, without marks.
 ## Limits
 - **Stations only count up.** Within a region, they can't fall as the road goes on.
 - **Regions are renumbered when an equation is added.** A label that was written before then may be
-  refused, or may name another point.
+  refused, or may name another point. So in a points file that you keep, use marks rather than
+  regions.
+- **An equation that's left out, out of order, or reversed without marks may go unnoticed,** since
+  the rest can still make a road. So check what `regions` prints against the plans.
 - A staking list has at most 1,000,000 rows.
 
 ## The command
@@ -194,9 +197,12 @@ Proved about the library's staking list, for every road and request:
   and it has at most 1,000,000 rows. Otherwise each problem that's given is true, and every named
   point that doesn't convert is among them.
 
-The proofs take the road as you give it, so they can't tell that an equation was left out or given
-twice. They cover the library and not the command. They rely on the claims of Stet's standard
-library, which reads and prints plain numbers of feet. Their lemmas are in lemmas/.
+Proved about the command: its function that makes a road accepts just the roads that the library
+does, less those with two equal equations.
+
+The proofs take the road as you give it, so they can't tell that it differs from the plans. They
+cover no more of the command than that. They rely on the claims of Stet's standard library, which
+reads and prints plain numbers of feet. Their lemmas are in lemmas/.
 
 Only tested:
 - The wording of every message, apart from the list of candidates that `to_distance` gives.
@@ -206,13 +212,17 @@ Only tested:
   station that names several points.
 - That a short stretch of a very long road is quick, and so is refusing a list that's too long.
 - The command: its arguments, its table of regions, its exit codes, and that it prints the library's
-  answers and messages unchanged. That includes reading a points file, reporting its bad lines and
-  writing a list as CSV.
+  answers and reasons unchanged. That includes writing a list as CSV.
+- That every command refuses a repeated equation ahead of any other fault of the road, and names the
+  first repeat.
+- That each line of a points file that isn't blank is read as one point or reported as bad, and that
+  a file with no such line is refused.
 - That another project can add the library, and use each call in the table above.
 
 The tests compare the library and the command with a model that walks the road and stakes every
-station. They have to agree on each answer, and on why a station or a road is refused. The
-library's staking lists are compared with that walk too.
+station. They have to agree on each answer, and on why a station or a road is refused, except
+that the command refuses a repeated equation. The library's staking lists are compared with that
+walk too.
 
 Checked at run time: your program panics if it builds an invalid `Region`, a region number below 1,
 a `Label` with both a region and a mark, or an empty `Name`.
