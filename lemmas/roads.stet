@@ -28,9 +28,9 @@ proof fn side_is_read_as_spelled(side: Str, station: Station) {
   claim (Label.read(side) == back) == spells_label(side, back)
   claim (Label.read(side) == ahead) == spells_label(side, ahead)
 
-  stations.label_is_read_as_spelled(side, Label { station })
-  stations.label_is_read_as_spelled(side, back)
-  stations.label_is_read_as_spelled(side, ahead)
+  stations.label_is_read_as_spelled(side, Label { station })  // A side is a label with no mark,
+  stations.label_is_read_as_spelled(side, back)               // or with BK,
+  stations.label_is_read_as_spelled(side, ahead)              // or with AH.
 }
 
 proof fn left_side_has_no_equals(left: [u8], right: [u8], equation: Equation) {
