@@ -1,19 +1,37 @@
-// These tests run the real main on a simulated machine.
+// Runs the real main on a simulated machine, for the other .tests files in this folder.
 import server/scenarios { CommandResult, run_command, write_file }
 import /walk { Legs, NearZero, Plan, Stake, label_of, station_of }
 
-const sample_road = "--start 10+00 --length 4000 -e 20+00=25+00 -e 40+00=38+00"
-const not_a_station = "isn't a station, such as 12+50, 12+50.25 or 12+50 R2"
-const in_gap = "22+00.00 is in the gap left by equation 20+00.00=25+00.00"
+// This road has a gap from 20+00 to 25+00, and then an overlap from 38+00 to 40+00.
+const sample_options = "--start 10+00 --length 4000 -e 20+00=25+00 -e 40+00=38+00"
 
-fn with_tool(scene: fn()) { scenarios.run(main, autostart: false, scene) }
+pub const bad_station = "isn't a station, such as 12+50, 12+50.25 or 12+50 R2"
+pub const in_gap = "22+00.00 is in the gap left by equation 20+00.00=25+00.00"
 
-fn ask(question: Str) -> CommandResult { run_command("{sample_road} {question}") }
+pub fn with_tool(scene: fn()) { scenarios.run(main, autostart: false, scene) }
 
-fn printed(text: Str) -> CommandResult { CommandResult { stdout: "{text}\n" } }
+pub fn ask(question: Str) -> CommandResult { run_command("{sample_options} {question}") }
 
-fn failed(exit_code: u8, message: Str) -> CommandResult {
+pub fn ask_with_points(options: Str, contents: [u8]) -> CommandResult {
+  write_file("points.csv", contents)
+  ask("stake {options} --points points.csv")
+}
+
+pub fn printed(text: Str) -> CommandResult { CommandResult { stdout: "{text}\n" } }
+
+// A staking list, below its heading.
+pub fn listed(rows: Str) -> CommandResult {
+  printed("station,distance,step,run,equation,name\n{rows}")
+}
+
+// A failure with one message, after the command's name.
+pub fn failed(exit_code: u8, message: Str) -> CommandResult {
   CommandResult { exit_code, stderr: "stations: {message}\n" }
+}
+
+// A failure with just these lines.
+pub fn reported(exit_code: u8, lines: [Str]) -> CommandResult {
+  CommandResult { exit_code, stderr: "{lines.join("\n")}\n" }
 }
 
 test "it converts both ways" with scenarios {
@@ -77,9 +95,9 @@ test "a mark doesn't reach past the end of a road that ends in an overlap" with 
 
 test "a mark that's misspelled, doubled or in --start exits with 2" with scenarios {
   with_tool(() => {
-    expect ask("to-distance 39+00 bk") == failed(2, "\"39+00 bk\" {not_a_station}")
-    expect ask("to-distance '39+00 R2' BK") == failed(2, "\"39+00 R2 BK\" {not_a_station}")
-    expect ask("to-distance '39+00 AH BK'") == failed(2, "\"39+00 AH BK\" {not_a_station}")
+    expect ask("to-distance 39+00 bk") == failed(2, "\"39+00 bk\" {bad_station}")
+    expect ask("to-distance '39+00 R2' BK") == failed(2, "\"39+00 R2 BK\" {bad_station}")
+    expect ask("to-distance '39+00 AH BK'") == failed(2, "\"39+00 AH BK\" {bad_station}")
     expect run_command("--start '10+00 AH' --length 100 regions")
       == failed(2, "--start must be a station, such as 12+50 or 12+50.25 (see --help)")
     expect ask("-e 45+00AH=46+00AH regions")
@@ -306,8 +324,6 @@ test "the command finds each region where the walk does" (legs: Legs) with scena
   })
 }
 
-fn listed(rows: Str) -> CommandResult { printed("station,distance,step,run,equation,name\n{rows}") }
-
 test "it stakes the whole road" with scenarios {
   rows = """
     10+00.00 R1,0.00,0.00,0.00,,
@@ -407,74 +423,6 @@ test "a bad argument to stake exits with 2, even beside a refused station" with 
   })
 }
 
-fn ask_with_points(options: Str, contents: [u8]) -> CommandResult {
-  write_file("points.csv", contents)
-  ask("stake {options} --points points.csv")
-}
-
-test "named points get rows, however a spreadsheet ends their lines" with scenarios {
-  lines = [
-    `38+25 R3,"Culvert, 24"""`,
-    "39+10 R2, PC",
-    "12+50,Sign",
-    "",
-    "38+00 R3,Nail",
-    "39+10R2,Inlet",
-  ]
-  rows = [
-    "39+00.00 R2,2400.00,0.00,0.00,,",
-    "39+10.00 R2,2410.00,10.00,10.00,,PC; Inlet",
-    "40+00.00 R2,2500.00,90.00,100.00,BK,Nail",
-    "38+00.00 R3,2500.00,0.00,100.00,AH,Nail",
-    `38+25.00 R3,2525.00,25.00,125.00,,"Culvert, 24"""`,
-    "39+00.00 R3,2600.00,75.00,200.00,,",
-  ]
-
-  with_tool(() => {
-    for (mark, ending) in [("", "\n"), ("\u{feff}", "\r\n"), ("", "\r")] {
-      for last_ending in [ending, ""] {
-        file = "{mark}{lines.join(ending)}{last_ending}"
-        expect ask_with_points("100 --from '39+00 R2' --to '39+00 R3'", file)
-          == listed(rows.join("\n"))
-      }
-    }
-  })
-}
-
-test "padding is dropped from a points file, and the names are otherwise kept" with scenarios {
-  with_tool(() => {
-    for (file, cell) in [
-      (",\n \n , ,\n 12+50 , Sign ,,\n", "Sign"),
-      ("\u{feff}\"12+50\", \" Pipe, east \" \n", `"Pipe, east"`),
-      ("12+50,Nail\n12+50 R1,Nail\n", "Nail; Nail"),
-      ("12+50,=Ø \u{fffd}\n", "=Ø \u{fffd}"),
-    ] {
-      expect ask_with_points("50 --from 12+50 --to 12+50", file)
-        == listed("12+50.00 R1,250.00,0.00,0.00,,{cell}")
-    }
-  })
-}
-
-fn reported(exit_code: u8, lines: [Str]) -> CommandResult {
-  CommandResult { exit_code, stderr: "{lines.join("\n")}\n" }
-}
-
-test "every bad line is reported, against the whole road" with scenarios {
-  stretch = "100 --from 30+00 --to '39+50 R2'"
-  file = "31+00,Sign\n39+00,Culvert\n\n22+00,Inlet\n"
-  refusals = """
-    line 2: 39+00.00 names 2 points, so it needs a region:
-      39+00.00 R2 at 2400.00 ft
-      39+00.00 R3 at 2600.00 ft
-    line 4: {in_gap}
-    """
-  with_tool(() => {
-    expect ask_with_points(stretch, file) == reported(1, [refusals])
-    expect ask_with_points(stretch, "{file}12+5,Nail\n")
-      == reported(2, [refusals, "line 5: \"12+5\" {not_a_station}"])
-  })
-}
-
 test "a list's ends and points may have marks, and its rows have regions" with scenarios {
   stretch = "100 --from '38+50 AH' --to 39+50BK"
   file = "38+25 AH,Culvert\n40+00 BK,Nail\n39+10 BK,Sign\n"
@@ -490,7 +438,7 @@ test "a list's ends and points may have marks, and its rows have regions" with s
     expect ask_with_points(stretch, "{file}12+50 AH,Inlet\n")
       == reported(1, ["line 4: no equation spans 12+50.00, so it can't be marked AH"])
     expect ask_with_points(stretch, "{file}39+00 ah,Inlet\n39+00AH\n")
-      == reported(2, ["line 4: \"39+00 ah\" {not_a_station}", "line 5: 39+00.00 AH has no name"])
+      == reported(2, ["line 4: \"39+00 ah\" {bad_station}", "line 5: 39+00.00 AH has no name"])
   })
 }
 
@@ -503,150 +451,5 @@ test "a mark that leaves several points stops a list" with scenarios {
   with_tool(() => {
     expect ask_with_points("100 -e 41+00=38+50 --to 39+00BK", "39+00 BK,Nail\n")
       == reported(1, ["stations: --to: {refusal}", "line 1: {refusal}"])
-  })
-}
-
-test "unreadable and refused lines are reported in the file's order" with scenarios {
-  text =
-    "Station,Name\n12+50,\"Two\nlines\"\n22+00,Inlet\n12+50\n12+50, \n,Sign\n12+50,Pipe, east\n"
-  with_tool(() => {
-    expect ask_with_points("50", concat([text, "12+50,", [0xd8], "\n22+00,Inlet\n"]))
-      == reported(2, [
-        "line 1: \"Station\" {not_a_station}",
-        "line 2: a quote isn't closed",
-        "line 3: an unquoted cell contains a quote",
-        "line 4: {in_gap}",
-        "line 5: 12+50.00 has no name",
-        "line 6: 12+50.00 has no name",
-        "line 7: \"\" {not_a_station}",
-        "line 8: it has more than a station and a name, so quote a name that has a comma",
-        "line 9: it isn't UTF-8 text",
-        "line 10: {in_gap}",
-      ])
-  })
-}
-
-test "the lines after broken quoting are still read" with scenarios {
-  with_tool(() => {
-    for (name, kind) in [
-      (`"Pipe`, csv.ErrorKind.unclosed_quote),
-      (`24" pipe`, csv.ErrorKind.bare_quote),
-      (`"Big" pipe`, csv.ErrorKind.text_after_quote),
-    ] {
-      expect ask_with_points("50", "22+00,Inlet\n\n12+50,{name}\n12+75, \"Inlet\"\n22+00,Sign\n")
-        == reported(2, ["line 1: {in_gap}", "line 3: {kind.message()}", "line 5: {in_gap}"])
-    }
-  })
-}
-
-test "a line ends even inside quotes" with scenarios {
-  with_tool(() => {
-    for ending in ["\n", "\r\n", "\r"] {
-      expect ask_with_points("50", "12+50,\"Two{ending}lines\"\r\r22+00,Inlet\r") == reported(2, [
-        "line 1: a quote isn't closed",
-        "line 2: an unquoted cell contains a quote",
-        "line 4: {in_gap}",
-      ])
-    }
-  })
-}
-
-test "a byte order mark is dropped only at the file's start" with scenarios {
-  with_tool(() => {
-    expect ask_with_points("50", "\u{feff}12+50,\"Pipe\n\u{feff}12+60,Sign\n")
-      == reported(2, ["line 1: a quote isn't closed", "line 2: \"\u{feff}12+60\" {not_a_station}"])
-    expect ask_with_points("50", "\n\u{feff}12+60,Sign\n")
-      == reported(2, ["line 2: \"\u{feff}12+60\" {not_a_station}"])
-  })
-}
-
-test "a refused end doesn't hide a bad line, or its exit code" with scenarios {
-  with_tool(() => {
-    expect ask_with_points("50 --to 22+00", "22+00,Inlet\n")
-      == reported(1, ["stations: --to: {in_gap}", "line 1: {in_gap}"])
-    expect ask_with_points("50 --to 22+00", "12+50\n")
-      == reported(2, ["stations: --to: {in_gap}", "line 1: 12+50.00 has no name"])
-  })
-}
-
-test "an unreadable line or file alone stops the list" with scenarios {
-  with_tool(() => {
-    expect ask_with_points("50", "12+50\n") == reported(2, ["line 1: 12+50.00 has no name"])
-    expect ask("stake 50 --points missing.csv")
-      == failed(2, "\"missing.csv\": no such file or folder")
-  })
-}
-
-const short_stretch = "100 --from 12+00 --to 13+00"
-
-test "a quote that isn't closed on its line swallows no other line" with scenarios {
-  with_tool(() => {
-    expect ask_with_points(short_stretch, "12+50,Culvert\n12+60,\"\n12+70,\"\n")
-      == reported(2, ["line 2: a quote isn't closed", "line 3: a quote isn't closed"])
-
-    file = "12+50,\"Culvert\n12+60,Inlet\n12+70,Pipe 24\"\n22+00,Sign\n"
-    expect ask_with_points(short_stretch, file) == reported(2, [
-      "line 1: a quote isn't closed",
-      "line 3: an unquoted cell contains a quote",
-      "line 4: {in_gap}",
-    ])
-  })
-}
-
-test "one file may end its lines in LF, CR and CR LF" with scenarios {
-  rows = [
-    "12+00.00 R1,200.00,0.00,0.00,,",
-    "12+50.00 R1,250.00,50.00,50.00,,Culvert",
-    `12+60.00 R1,260.00,10.00,60.00,,""""`,
-    `12+70.00 R1,270.00,10.00,70.00,,"Pipe, 24"""`,
-    "13+00.00 R1,300.00,30.00,100.00,,",
-  ]
-
-  with_tool(() => {
-    expect ask_with_points(short_stretch, "12+50,a\n13+00,b\r14+00\n")
-      == reported(2, ["line 3: 14+00.00 has no name"])
-
-    file = "12+50,Culvert\n" + `12+60,""""` + "\r" + `12+70,"Pipe, 24"""` + "\r\n"
-    expect ask_with_points(short_stretch, file) == listed(rows.join("\n"))
-  })
-}
-
-const no_points = "points.csv has no points"
-
-test "an empty points file doesn't pass for a good one" with scenarios {
-  with_tool(() => {
-    for file in ["", "\u{feff}", "\n,,\n"] {
-      expect ask_with_points(short_stretch, file) == failed(2, no_points)
-    }
-
-    expect ask_with_points(short_stretch, "12+5,Sign\n")
-      == reported(2, ["line 1: \"12+5\" {not_a_station}"])
-    expect ask_with_points(short_stretch, "30+00,Sign\n")
-      == listed("12+00.00 R1,200.00,0.00,0.00,,\n13+00.00 R1,300.00,100.00,100.00,,")
-  })
-}
-
-table Filler     | text: Str {
-  comma          | ","
-  space          | " "
-  tab            | "\t"
-  no_break_space | "\u{a0}"
-  quoted_cell    | `," ",`
-  lf             | "\n"
-  cr             | "\r"
-}
-
-test "a file is reported alone as having no points, until it has a line that isn't blank" (
-  fillers: List<Filler>,
-  has_byte_order_mark: Bool,
-) with scenarios {
-  var blank: Text = if has_byte_order_mark { "\u{feff}" } else { "" }
-  for filler in fillers { blank += filler.text }
-  with_tool(() => {
-    for options in [short_stretch, "0 --from 22+00 --to 39+00"] {
-      expect ask_with_points(options, blank) == failed(2, no_points)
-    }
-
-    expect ask_with_points(short_stretch, "{blank}\n30+00,Sign") == ask("stake {short_stretch}")
   })
 }
