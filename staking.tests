@@ -145,3 +145,13 @@ test "a list may have a million rows, and an equation's rows count toward that" 
   expect stake(Road(station(0), 9999.99, [same]), 0.01) fails NoList(no_list)
     and no_list.problems == [:too_many_rows]
 }
+
+test "a list that's too long is reported ahead of a refused point" {
+  points = [NamedPoint { label: bare(-100), name: "Sign" }]
+  message = """
+    the list would have over 1,000,000 rows
+    point 1: -1+00.00 is before the road's start at 0+00.00
+    """
+  expect stake(Road(station(0), 10_000, []), 0.01, points: points) fails NoList(no_list)
+    and "{no_list}" == message
+}

@@ -73,3 +73,9 @@ name=$(head -c 2000000 /dev/zero | tr '\0' x)
 echo "0+00,\"$name\"" > points.csv
 "$PROGRAM" --start 0+00 --length 0 stake 100 --points points.csv > out
 printf '%s\n' $heading "0+00.00 R1,0.00,0.00,0.00,,$name" | cmp - out
+
+# A list that can't be written exits with 101. Here the output is open only for reading.
+code=0
+"$PROGRAM" --start 0+00 --length 100 stake 100 1< /dev/null 2> err || code=$?
+[ $code = 101 ]
+[ -s err ]

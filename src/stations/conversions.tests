@@ -122,6 +122,15 @@ test "a mark doesn't reach past the end of a road that ends in an overlap" with 
   })
 }
 
+test "marks work below zero, at an equation that's written ahead side first" with scenarios {
+  command = "--start 0+00 --length 300 -e '-0+50 AH = 1+00 BK' to-distance"
+  with_tool(() => {
+    expect run_command("{command} -0+25 AH") == printed("125.00")
+    expect run_command("{command} -0+25 BK")
+      == failed(1, "-0+25.00 isn't in R1, which runs from 0+00.00 to 1+00.00")
+  })
+}
+
 // Unreadable arguments
 
 test "a label or a distance that can't be read exactly exits with 2" with scenarios {

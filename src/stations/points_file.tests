@@ -1,5 +1,5 @@
 // What `stake --points` makes of a file: its points, its lines, and those that it reports.
-import server/scenarios
+import server/scenarios { run_command, write_file }
 import ./main { ask, ask_with_points, failed, in_gap, listed, bad_station, reported, with_tool }
 
 const short_stretch = "100 --from 12+00 --to 13+00"
@@ -79,6 +79,22 @@ test "padding is dropped from a points file, and the names are otherwise kept" w
       expect ask_with_points("50 --from 12+50 --to 12+50", file)
         == listed("12+50.00 R1,250.00,0.00,0.00,,{cell}")
     }
+  })
+}
+
+test "tabs around a cell are dropped like spaces, but a no-break space isn't" with scenarios {
+  file = "\t12+50\t,\tSign\t\n12+60,\t\"Pipe, east\"\t\n"
+  rows = [
+    "12+00.00 R1,200.00,0.00,0.00,,",
+    "12+50.00 R1,250.00,50.00,50.00,,Sign",
+    `12+60.00 R1,260.00,10.00,60.00,,"Pipe, east"`,
+    "13+00.00 R1,300.00,40.00,100.00,,",
+  ]
+
+  with_tool(() => {
+    expect ask_with_points(short_stretch, file) == listed(rows.join("\n"))
+    expect ask_with_points(short_stretch, "12+50\u{a0},Sign\n")
+      == reported(2, ["line 1: \"12+50\u{a0}\" {bad_station}"])
   })
 }
 
@@ -174,6 +190,22 @@ test "a quote on a later line doesn't close an open one, though it would in CSV"
   })
 }
 
+// Files that aren't UTF-8
+
+test "a line that really holds U+FFFD is reported too, if another isn't UTF-8" with scenarios {
+  with_tool(() => {
+    expect ask_with_points("50", concat(["12+50,\u{fffd}\n12+60,Sign\n12+70,", [0xd8]]))
+      == reported(2, ["line 1: it isn't UTF-8 text", "line 3: it isn't UTF-8 text"])
+  })
+}
+
+test "bad bytes are reported in place of a bad station, but not of broken quoting" with scenarios {
+  with_tool(() => {
+    expect ask_with_points("50", concat(["12+5,", [0xd8], "\n12+60,\"", [0xd8]]))
+      == reported(2, ["line 1: it isn't UTF-8 text", "line 2: a quote isn't closed"])
+  })
+}
+
 // Reporting bad lines
 
 test "an unreadable line or file alone stops the list" with scenarios {
@@ -256,5 +288,13 @@ test "a file is reported alone as having no points, until it has a line that isn
     }
 
     expect ask_with_points(short_stretch, "{blank}\n30+00,Sign") == ask("stake {short_stretch}")
+  })
+}
+
+test "a fault of the road is reported in place of an empty file" with scenarios {
+  with_tool(() => {
+    write_file("p.csv", "")
+    expect run_command("--start 10+00 --length 500 -e 20+00=25+00 stake 100 --points p.csv")
+      == failed(2, "equation 20+00.00=25+00.00 is never reached: the road ends first")
   })
 }

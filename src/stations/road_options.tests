@@ -102,6 +102,14 @@ test "an equation that's pasted twice is refused" with scenarios {
   })
 }
 
+test "the repeat that's named is the first equation to match an earlier one" with scenarios {
+  equations = "-e 10+00=8+00 -e 9+00=7+00 -e 9+00=7+00 -e 10+00=8+00"
+  with_tool(() => {
+    expect run_command("--start 0+00 --length 3000 {equations} regions")
+      == failed(2, "equation 9+00.00=7+00.00 is given twice")
+  })
+}
+
 test "a repeated equation is reported in place of any other fault, and only if there is one" (
   start: Tiny,
   length: NearZero,

@@ -48,6 +48,46 @@ test "a crew walks back, to a negative station" with scenarios {
   })
 }
 
+test "a crew walks back along a road with an equation at each end" with scenarios {
+  road = "--start 1+00 --length 100 -e 1+00=5+00 -e 6+00=0+00"
+  rows = """
+    0+00.00 R3,100.00,0.00,0.00,AH,
+    6+00.00 R2,100.00,0.00,0.00,BK,
+    5+00.00 R2,0.00,100.00,100.00,AH,
+    1+00.00 R1,0.00,0.00,100.00,BK,
+    """
+  with_tool(() => {
+    expect run_command("{road} stake 100 --from 0+00 --to 1+00") == listed(rows)
+  })
+}
+
+test "a multiple of the interval that's in a gap has no row" with scenarios {
+  rows = """
+    19+50.00 R1,950.00,0.00,0.00,,
+    19+66.47 R1,966.47,16.47,16.47,,
+    19+99.80 R1,999.80,33.33,49.80,,
+    20+00.00 R1,1000.00,0.20,50.00,BK,
+    25+00.00 R2,1000.00,0.00,50.00,AH,
+    25+33.08 R2,1033.08,33.08,83.08,,
+    25+50.00 R2,1050.00,16.92,100.00,,
+    """
+  with_tool(() => {
+    expect ask("stake 33.33 --from 19+50 --to 25+50") == listed(rows)
+  })
+}
+
+test "an equation that changes nothing has both of its rows" with scenarios {
+  rows = """
+    0+00.00 R1,0.00,0.00,0.00,,
+    1+00.00 R1,100.00,100.00,100.00,BK,
+    1+00.00 R2,100.00,0.00,100.00,AH,
+    2+00.00 R2,200.00,100.00,200.00,,
+    """
+  with_tool(() => {
+    expect run_command("--start 0+00 --length 200 -e 1+00=1+00 stake 100") == listed(rows)
+  })
+}
+
 test "both ends may be one point, which has two equations" with scenarios {
   road = "--start 0+00 --length 200 -e 1+00=5+00 -e 5+00=0+50"
   rows = """
