@@ -1,4 +1,4 @@
-// The lemmas behind the claims in roads.stet.
+// The lemmas behind the claims about roads.
 
 part of roads
 
