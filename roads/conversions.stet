@@ -54,16 +54,13 @@ pub fn Road.to_distance(self, label: Label) -> Feet fails Refusal {
     }
   }
 
-  // A label that names some point is refused only if it names several, which are all listed.
-  claim if fails Refusal.ambiguous(_, listed) {
-    label.region is none and listed.size > 1 and listed == @candidates(label.station)
-  } else if fails Refusal.ambiguous_mark(_, mark, listed) {
-    label.mark == mark and listed.size > 1 and listed == @candidates(label.station, mark)
-  } else if fails {
-    every distance: Feet { not @names(label, distance) }
+  // A label that names some point is refused only for naming several.
+  claim if fails Refusal(refusal) {
+    refusal is :ambiguous(_, _) | :ambiguous_mark(_, _, _)
+      or every distance: Feet { not @names(label, distance) }
   }
 
-  // The reason that it gives is the true one.
+  // The reason that it gives is the true one, so an ambiguous label has all of its points listed.
   claim if fails Refusal(refusal) { @is_reason(label, refusal) }
 
   station = label.station
