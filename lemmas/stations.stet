@@ -1,4 +1,4 @@
-// The lemmas behind the claims in stations.stet.
+// The lemmas behind the claims in laws/stations.stet.
 
 part of stations
 
