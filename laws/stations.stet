@@ -65,21 +65,10 @@ pub proof fn label_is_read_as_spelled(text: Str, label: Label) {
   claim (Label.read(text) == label) == spells_label(text, label)
 
   if Label.read(text) == label { read_label_is_spelled(text, label) }
-  if label.region is none and label.mark is none and spells_label(text, label) {
-    spelled_station_is_plain(text, label.station)
-    station_is_read_as_spelled(text, label.station)
-  }
-
   prove every spelling: LabelSpelling {
     if spelling.written() == text and spelling.means(label) { Label.read(text) == label }
   } by {
     label_spelling_is_read(text, spelling, label)
-  }
-
-  prove every spelling: MarkSpelling {
-    if spelling.written() == text and spelling.means(label) { Label.read(text) == label }
-  } by {
-    mark_spelling_is_read(text, spelling, label)
   }
 }
 

@@ -99,30 +99,31 @@ proof fn plus_reads_back(text: Str, feet: Int, hundredths: Int) {
 
 proof fn station_has_no_region(station: Station) { claim not "{station}".has('R') }
 
+spec fn label_spelling_of(text: [u8], label: Label) -> LabelSpelling {
+  if label.mark is some(mark) {
+    return spelling_before(text[..max(text.size - 2, 0)], :mark(mark))
+  }
+
+  (before, after) = text.cut('R')
+  digits = after else return LabelSpelling { station: text, has_space: false, suffix: :nothing }
+  spelling_before(before, :region(digits))
+}
+
+spec fn spelling_before(before: [u8], suffix: Suffix) -> LabelSpelling {
+  station = before.strip_suffix(" ") else before
+  LabelSpelling { station, has_space: before.ends_with(" "), suffix }
+}
+
 proof fn read_label_is_spelled(text: Str, label: Label) {
   require Label.read(text) == label
 
   claim spells_label(text, label)
 
-  if label.mark is some(mark) {
-    rest = text[..text.size - 2]
-    station = rest.strip_suffix(" ") else rest
-    spelling = MarkSpelling { station, has_space: rest.ends_with(" "), mark }
-    station_is_read_as_spelled(station, label.station)
-    prove spelling.written() == text
-    prove spelling.means(label)
-    return
-  }
-
-  (before, after) = text.cut('R')
+  spelling = label_spelling_of(text, label)
   cut_is(text, 'R')
-  if after is some(region) {
-    station = before.strip_suffix(" ") else before
-    spelling = LabelSpelling { station, has_space: before.ends_with(" "), region }
-    station_is_read_as_spelled(station, label.station)
-    prove spelling.written() == text
-    prove spelling.means(label)
-  }
+  station_is_read_as_spelled(spelling.station, label.station)
+  prove spelling.written() == text
+  prove spelling.means(label)
 }
 
 proof fn label_spelling_is_read(text: Str, spelling: LabelSpelling, label: Label) {
@@ -130,17 +131,10 @@ proof fn label_spelling_is_read(text: Str, spelling: LabelSpelling, label: Label
 
   claim Label.read(text) == label
 
-  before = if spelling.has_space { spelling.station + " " } else { spelling.station }
-  spelled_station_is_plain(spelling.station, label.station)
-  prove text == before + ['R'] + spelling.region
-  station_is_read_as_spelled(spelling.station, label.station)
-}
-
-proof fn mark_spelling_is_read(text: Str, spelling: MarkSpelling, label: Label) {
-  require spelling.written() == text, spelling.means(label)
-
-  claim Label.read(text) == label
-
   spelled_station_is_plain(spelling.station, label.station)
   station_is_read_as_spelled(spelling.station, label.station)
+  if spelling.suffix is :region(digits) {
+    before = if spelling.has_space { spelling.station + " " } else { spelling.station }
+    prove text == before + ['R'] + digits
+  }
 }

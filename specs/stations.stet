@@ -37,38 +37,41 @@ pub spec fn spells_station(text: [u8], station: Station) -> Bool {
   }
 }
 
-// The pieces of a written label that has a region. Those of 12+50 R2 are "12+50", a space and "2".
-pub spec data LabelSpelling { station: [u8], has_space: Bool, region: [u8] }
+// What's written after a label's station.
+pub spec type Suffix = nothing | region(digits: [u8]) | mark(Mark)
 
+pub spec fn Suffix.written(self) -> [u8] {
+  match self {
+    :nothing => ""
+    :region(digits) => "R" + digits
+    :mark(:back) => "BK"
+    :mark(:ahead) => "AH"
+  }
+}
+
+pub spec fn Suffix.means(self, label: Label) -> Bool {
+  match self {
+    :nothing => label.region is none and label.mark is none
+    :region(digits) =>
+      are_digits(digits) and label.region is some(number) and number == value_of_digits(digits, 10)
+    :mark(mark) => label.mark == mark
+  }
+}
+
+// The pieces of a written label. Those of 12+50 R2 are "12+50", a space and :region("2").
+pub spec data LabelSpelling { station: [u8], has_space: Bool, suffix: Suffix }
+
+// A space is only written before a region or a mark.
 pub spec fn LabelSpelling.written(self) -> [u8] {
-  if @has_space { @station + " R" + @region } else { @station + "R" + @region }
+  space: [u8] = if @has_space and @suffix is not :nothing { " " } else { "" }
+  @station + space + @suffix.written()
 }
 
 pub spec fn LabelSpelling.means(self, label: Label) -> Bool {
-  spells_station(@station, label.station)
-    and are_digits(@region)
-    and label.region is some(number)
-    and number == value_of_digits(@region, 10)
-}
-
-// The pieces of a written label that has a mark. Those of 12+50 BK are "12+50", a space and :back.
-pub spec data MarkSpelling { station: [u8], has_space: Bool, mark: Mark }
-
-pub spec fn MarkSpelling.written(self) -> [u8] {
-  letters: [u8] = if @mark is :back { "BK" } else { "AH" }
-  if @has_space { @station + " " + letters } else { @station + letters }
-}
-
-pub spec fn MarkSpelling.means(self, label: Label) -> Bool {
-  spells_station(@station, label.station) and label.mark == @mark
+  spells_station(@station, label.station) and @suffix.means(label)
 }
 
 // Whether `text` is one of the ways to write `label`.
 pub spec fn spells_label(text: [u8], label: Label) -> Bool {
-  if label.mark is not none {
-    return any spelling: MarkSpelling { spelling.written() == text and spelling.means(label) }
-  }
-
-  if label.region is none { return spells_station(text, label.station) }
   any spelling: LabelSpelling { spelling.written() == text and spelling.means(label) }
 }
