@@ -1,4 +1,4 @@
-// The lemmas behind the claims in staking.stet.
+// The lemmas behind the claims about a staking list.
 
 part of staking
 
