@@ -9,6 +9,8 @@ part specs/staking, laws/staking, lemmas/staking
 import ./roads { Refusal, Region, Road }
 import ./stations { Feet, Label }
 
+// The claims write this number out on purpose. If they used the constant, a slip in it would change
+// them too, and they'd still be proved.
 pub const max_rows = 1_000_000
 
 pub type Name = Text where it.size > 0
@@ -84,7 +86,8 @@ pub fn stake(
 
   claim if succeeds { are_measured(result) }
 
-  // No list rests on a guess, and none is refused without a true reason.
+  // No list rests on a guess, and none is refused without a true reason. The limit is written out
+  // to keep it independent of `max_rows`.
   claim if succeeds { interval > 0 and result.size <= 1_000_000 }
   claim if succeeds and from is some(label) { converts(road, label) }
   claim if succeeds and to is some(label) { converts(road, label) }
@@ -98,44 +101,54 @@ pub fn stake(
       and every problem in no_list.problems { problem.is_true(road, interval, from, to, points) }
   }
 
+  // Whatever else stops the list, the refused points are reported after it.
+  located = locate_points(road, points)
+  (from_at, to_at) = check_request(road, interval, from, to) catch no_list {
+    fail NoList { problems: no_list.problems + located.problems }
+  }
+
+  point_distances = located.names.keys().sorted()
+  (low, high) = (min(from_at, to_at), max(from_at, to_at))
+  var places = find_places(road, interval, point_distances, low, high)
+  if places.size > max_rows {
+    proof wanted_are_too_many(road, interval, points, point_distances, from_at, to_at, places)
+    fail NoList { problems: [Problem.too_many_rows] + located.problems }
+  }
+
+  if not located.problems.is_empty() { fail NoList { problems: located.problems } }
+
+  proof {
+    wanted_is_due(road, interval, points, point_distances, from_at, to_at)
+    places_reach_both_ends(road, interval, point_distances, low, high, places)
+  }
+
+  if from_at > to_at { places.reverse() }
+  prove every place: Place {
+    place.is_due(road, interval, points, from_at, to_at) == places.has(place)
+  }
+
+  make_rows(road, places, located.names)
+}
+
+// Returns the distances of `from` and `to`, or fails with each problem of the interval and the
+// ends.
+fn check_request(road: Road, interval: Feet, from: Label?, to: Label?) -> (Feet, Feet)
+    fails NoList {
   var problems = List<Problem>()
   if interval <= 0 { problems.push(:interval_not_above_zero) }
 
-  start: Feet? = locate_end(road, from, 0) catch refusal {
+  from_at: Feet? = locate_end(road, from, 0) catch refusal {
     problems.push(:refused_from(refusal))
     none
   }
 
-  finish: Feet? = locate_end(road, to, road.length) catch refusal {
+  to_at: Feet? = locate_end(road, to, road.length) catch refusal {
     problems.push(:refused_to(refusal))
     none
   }
 
-  located = locate_points(road, points)
-  if interval > 0 and start is some(first) and finish is some(last) {
-    named = located.names.keys().sorted()
-    var places = find_places(road, interval, named, min(first, last), max(first, last))
-    if places.size > max_rows {
-      proof wanted_are_too_many(road, interval, points, named, first, last, places)
-      problems.push(:too_many_rows)
-    }
-
-    if problems.is_empty() and located.problems.is_empty() {
-      proof {
-        wanted_is_due(road, interval, points, named, first, last)
-        places_reach_both_ends(road, interval, named, min(first, last), max(first, last), places)
-      }
-
-      if first > last { places.reverse() }
-      prove every place: Place {
-        place.is_due(road, interval, points, first, last) == places.has(place)
-      }
-
-      return make_rows(road, places, located.names)
-    }
-  }
-
-  fail NoList { problems: problems + located.problems }
+  if not problems.is_empty() { fail NoList { problems } }
+  (from_at else panic("from wasn't refused"), to_at else panic("to wasn't refused"))
 }
 
 fn locate_end(road: Road, label: Label?, otherwise: Feet) -> Feet fails Refusal {
@@ -203,14 +216,20 @@ pub data Place { index: Int, distance: Feet }
 
 // Returns the places that are due from `low` to `high`, in order along the road. It stops once it
 // has one too many, so that a huge list is refused quickly.
-fn find_places(road: Road, interval: Feet, named: [Feet], low: Feet, high: Feet) -> List<Place> {
-  proved require interval > 0 and named.is_sorted() and low <= high
+fn find_places(
+  road: Road,
+  interval: Feet,
+  point_distances: [Feet],
+  low: Feet,
+  high: Feet,
+) -> List<Place> {
+  proved require interval > 0 and point_distances.is_sorted() and low <= high
 
-  claim every place in result { is_wanted(road, interval, named, low, high, place) }
+  claim every place in result { is_wanted(road, interval, point_distances, low, high, place) }
   claim are_ascending(result)
   claim if result.size <= max_rows {
     every place: Place {
-      if is_wanted(road, interval, named, low, high, place) { result.has(place) }
+      if is_wanted(road, interval, point_distances, low, high, place) { result.has(place) }
     }
   }
 
@@ -218,14 +237,14 @@ fn find_places(road: Road, interval: Feet, named: [Feet], low: Feet, high: Feet)
   for index, region in road.regions {
     invariant places.size <= max_rows and are_ascending(places)
     invariant every place in places {
-      is_wanted(road, interval, named, low, high, place)
+      is_wanted(road, interval, point_distances, low, high, place)
         and place.index < index
         and place.distance <= road.regions[index - 1].ends_at
     }
 
     // No place in an earlier region was missed.
     invariant every place: Place {
-      if place.index < index and is_wanted(road, interval, named, low, high, place) {
+      if place.index < index and is_wanted(road, interval, point_distances, low, high, place) {
         places.has(place)
       }
     }
@@ -237,18 +256,18 @@ fn find_places(road: Road, interval: Feet, named: [Feet], low: Feet, high: Feet)
     end = min(region.ends_at, high)
     loop {
       // The place that's about to be added is due.
-      invariant is_wanted(road, interval, named, low, high, Place { index, distance })
+      invariant is_wanted(road, interval, point_distances, low, high, Place { index, distance })
 
       // So is each one that's been added, and they all come before it.
       invariant every place in places {
-        is_wanted(road, interval, named, low, high, place)
+        is_wanted(road, interval, point_distances, low, high, place)
           and place.index <= index
           and place.is_before(Place { index, distance })
       }
 
       invariant every place: Place {
         if (place.index < index or place.index == index and place.distance < distance)
-            and is_wanted(road, interval, named, low, high, place) {
+            and is_wanted(road, interval, point_distances, low, high, place) {
           places.has(place)
         }
       }
@@ -256,7 +275,7 @@ fn find_places(road: Road, interval: Feet, named: [Feet], low: Feet, high: Feet)
       places.push(Place { index, distance })
       if places.size > max_rows { return places }
       if distance == end { break }
-      distance = next_stop(region, interval, named, distance, end)
+      distance = next_stop(region, interval, point_distances, distance, end)
     }
   }
 
@@ -264,21 +283,28 @@ fn find_places(road: Road, interval: Feet, named: [Feet], low: Feet, high: Feet)
 }
 
 // Returns the first distance after `distance` that's due a row, going no further than `end`.
-fn next_stop(region: Region, interval: Feet, named: [Feet], distance: Feet, end: Feet) -> Feet {
-  proved require interval > 0 and named.is_sorted()
+fn next_stop(
+  region: Region,
+  interval: Feet,
+  point_distances: [Feet],
+  distance: Feet,
+  end: Feet,
+) -> Feet {
+  proved require interval > 0 and point_distances.is_sorted()
   proved require region.begins_at <= distance < end <= region.ends_at
 
   claim distance < result <= end
-  claim result == end or is_stop(region, interval, named, result)
+  claim result == end or is_stop(region, interval, point_distances, result)
   claim every passed: Feet {
-    if distance < passed < result { not is_stop(region, interval, named, passed) }
+    if distance < passed < result { not is_stop(region, interval, point_distances, passed) }
   }
 
   // This compares lengths, since the next multiple itself may be too large for Feet.
   past_multiple = Feet.units(region.station_at(distance).feet.units.floor_mod(interval.units))
   stop = distance + min(interval - past_multiple, end - distance)
 
-  next_named = named.get(named.partition_point(it => it <= distance)) else return stop
+  next_named =
+    point_distances.get(point_distances.partition_point(it => it <= distance)) else return stop
   min(stop, next_named)
 }
 

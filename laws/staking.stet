@@ -29,11 +29,11 @@ pub proof fn steps_add_up(
 ) {
   require stake(road, interval, from, to, points) == rows
 
-  spec start = if from is some(label) { road.to_distance(label).units } else { 0 }
-  spec finish = if to is some(label) { road.to_distance(label).units } else { road.length.units }
+  spec from_at = if from is some(label) { road.to_distance(label).units } else { 0 }
+  spec to_at = if to is some(label) { road.to_distance(label).units } else { road.length.units }
   claim every row in rows { row.step >= 0 and row.run >= 0 }
   claim rows.sum(row => row.step.units) == rows[rows.size - 1].run.units
-  claim rows[rows.size - 1].run.units == (finish - start).abs()
+  claim rows[rows.size - 1].run.units == (to_at - from_at).abs()
 
   run_is_sum_of_steps(rows, rows.size)
 }

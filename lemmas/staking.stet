@@ -27,15 +27,15 @@ spec fn region_with(road: Road, distance: Feet, index: Int) -> Int {
 proof fn places_reach_both_ends(
   road: Road,
   interval: Feet,
-  named: [Feet],
+  point_distances: [Feet],
   low: Feet,
   high: Feet,
   places: [Place],
 ) {
   require 0 <= low <= high <= road.length and are_ascending(places)
-  require every place in places { is_wanted(road, interval, named, low, high, place) }
+  require every place in places { is_wanted(road, interval, point_distances, low, high, place) }
   require every place: Place {
-    if is_wanted(road, interval, named, low, high, place) { places.has(place) }
+    if is_wanted(road, interval, point_distances, low, high, place) { places.has(place) }
   }
 
   claim places.size > 0 and places[0].distance == low and places[places.size - 1].distance == high
@@ -48,18 +48,18 @@ proof fn wanted_is_due(
   road: Road,
   interval: Feet,
   points: [NamedPoint],
-  named: [Feet],
-  first: Feet,
-  last: Feet,
+  point_distances: [Feet],
+  from_at: Feet,
+  to_at: Feet,
 ) {
-  require 0 <= first <= road.length and 0 <= last <= road.length
+  require 0 <= from_at <= road.length and 0 <= to_at <= road.length
   require every distance: Feet {
-    named.has(distance) == any point in points { road.names(point.label, distance) }
+    point_distances.has(distance) == any point in points { road.names(point.label, distance) }
   }
 
   claim every place: Place {
-    is_wanted(road, interval, named, min(first, last), max(first, last), place)
-      == place.is_due(road, interval, points, first, last)
+    is_wanted(road, interval, point_distances, min(from_at, to_at), max(from_at, to_at), place)
+      == place.is_due(road, interval, points, from_at, to_at)
   }
 }
 
@@ -77,20 +77,20 @@ proof fn wanted_are_too_many(
   road: Road,
   interval: Feet,
   points: [NamedPoint],
-  named: [Feet],
-  first: Feet,
-  last: Feet,
+  point_distances: [Feet],
+  from_at: Feet,
+  to_at: Feet,
   places: [Place],
 ) {
-  require 0 <= first <= road.length and 0 <= last <= road.length
-  require every distance in named {
+  require 0 <= from_at <= road.length and 0 <= to_at <= road.length
+  require every distance in point_distances {
     any point in points { road.names(point.label, distance) }
   }
 
   require places.size > 1_000_000 and are_ascending(places)
   require every place in places {
-    is_wanted(road, interval, named, min(first, last), max(first, last), place)
+    is_wanted(road, interval, point_distances, min(from_at, to_at), max(from_at, to_at), place)
   }
 
-  claim is_too_long(road, interval, points, first, last)
+  claim is_too_long(road, interval, points, from_at, to_at)
 }

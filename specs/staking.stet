@@ -31,19 +31,19 @@ pub spec fn is_even(region: Region, interval: Feet, distance: Feet) -> Bool {
     ) == 0
 }
 
-// Whether a place is due a row, in the stretch between the distances `first` and `last`.
+// Whether a place is due a row, in the stretch between the distances `from_at` and `to_at`.
 pub spec fn Place.is_due(
   self,
   road: Road,
   interval: Feet,
   points: [NamedPoint],
-  first: Feet,
-  last: Feet,
+  from_at: Feet,
+  to_at: Feet,
 ) -> Bool {
   @is_on(road)
-    and (first <= @distance <= last or last <= @distance <= first)
-    and (@distance == first
-      or @distance == last
+    and (from_at <= @distance <= to_at or to_at <= @distance <= from_at)
+    and (@distance == from_at
+      or @distance == to_at
       or is_even(road.regions[@index], interval, @distance)
       or @is_back(road)
       or @is_ahead(road)
@@ -121,18 +121,19 @@ pub spec fn is_refused(road: Road, label: Label?, refusal: Refusal) -> Bool {
   label is some(given) and not converts(road, given) and road.is_reason(given, refusal)
 }
 
-// Whether over a million different places are due between the distances `first` and `last`.
+// Whether over a million different places are due between the distances `from_at` and `to_at`. The
+// limit is written out to keep it independent of `max_rows`.
 pub spec fn is_too_long(
   road: Road,
   interval: Feet,
   points: [NamedPoint],
-  first: Feet,
-  last: Feet,
+  from_at: Feet,
+  to_at: Feet,
 ) -> Bool {
   any places: [Place] {
     places.size > 1_000_000
       and are_ascending(places)
-      and every place in places { place.is_due(road, interval, points, first, last) }
+      and every place in places { place.is_due(road, interval, points, from_at, to_at) }
   }
 }
 
@@ -150,10 +151,10 @@ pub spec fn Problem.is_true(
     :refused_to(refusal) => is_refused(road, to, refusal)
     :refused_point(index, refusal) =>
       0 <= index < points.size and is_refused(road, points[index].label, refusal)
-    :too_many_rows => any first: Feet, last: Feet {
-      is_end(road, from, 0, first)
-        and is_end(road, to, road.length, last)
-        and is_too_long(road, interval, points, first, last)
+    :too_many_rows => any from_at: Feet, to_at: Feet {
+      is_end(road, from, 0, from_at)
+        and is_end(road, to, road.length, to_at)
+        and is_too_long(road, interval, points, from_at, to_at)
     }
   }
 }
@@ -168,15 +169,15 @@ pub spec fn has_bad_points(road: Road, points: [NamedPoint], problems: [Problem]
 
 // What the search for places has to find
 
-spec fn is_stop(region: Region, interval: Feet, named: [Feet], distance: Feet) -> Bool {
-  is_even(region, interval, distance) or named.has(distance)
+spec fn is_stop(region: Region, interval: Feet, point_distances: [Feet], distance: Feet) -> Bool {
+  is_even(region, interval, distance) or point_distances.has(distance)
 }
 
 // `Place.is_due`, in the terms that `find_places` has.
 spec fn is_wanted(
   road: Road,
   interval: Feet,
-  named: [Feet],
+  point_distances: [Feet],
   low: Feet,
   high: Feet,
   place: Place,
@@ -185,5 +186,5 @@ spec fn is_wanted(
     and low <= place.distance <= high
     and (place.distance == max(road.regions[place.index].begins_at, low)
       or place.distance == min(road.regions[place.index].ends_at, high)
-      or is_stop(road.regions[place.index], interval, named, place.distance))
+      or is_stop(road.regions[place.index], interval, point_distances, place.distance))
 }
