@@ -6,6 +6,7 @@ import roads { Equation, Road }
 import staking { Problem, Row }
 import stations { Feet, Label, Station }
 import unicode
+import ./input { BadInput }
 import ./points_file { BadLine, PointsFile }
 
 // Converts between true distances along a road and its stations.
@@ -49,27 +50,24 @@ spec fn are_distinct(equations: [Equation]) -> Bool {
   }
 }
 
-type GivenTwice { equation: Equation }
-
 // The library accepts a repeated equation, since such a road can exist. On a command line it's more
 // likely to have been pasted twice, which would move every later station.
-fn read_road(start: Station, length: Feet, equations: [Equation]) -> Road {
+fn make_road(start: Station, length: Feet, equations: [Equation]) -> Road {
   claim succeeds == (are_distinct(equations) and roads.is_road(start, length, equations))
 
   var seen = Set<Equation>()
   for equation in equations {
-    if not seen.add(equation) { fail GivenTwice { equation } }
+    if not seen.add(equation) {
+      fail BadInput { message: "equation {equation} is given twice" }
+    }
   }
 
   Road(start, length, equations)
 }
 
-type BadLabel { written: Text }
-
 // A label has a space in it, so it's one argument if it's quoted, and two if it isn't.
-fn read_label(station: Str, region: Text?) -> Label {
-  written = if region is some(name) { "{station} {name}" } else { "{station}" }
-  Label.read(written) else fail BadLabel { written }
+fn label_from_arguments(station: Str, region_or_mark: Text?) -> Label {
+  input.read_label(if region_or_mark is some(suffix) { "{station} {suffix}" } else { "{station}" })
 }
 
 fn region_table(road: Road) -> Text {
@@ -107,22 +105,10 @@ fn staking_csv(rows: [Row]) -> Text {
   writer.take_text().trim_suffix("\n")
 }
 
-type NoPoints { file_name: Text }
-
-// A file with nothing in it may have been emptied by mistake, as `--points p.csv > p.csv` does.
-fn read_points(given: cli.File) -> PointsFile {
-  file = points_file.read(io.read(given.path()))
-  if file.points.is_empty() and file.unreadable.is_empty() {
-    fail NoPoints { file_name: "{given}" }
-  }
-
-  file
-}
-
 type BadStaking { problems: List<Problem>, file: PointsFile }
 
 fn staking_list(road: Road, interval: Feet, asked: StakeOptions) -> Text {
-  file = if asked.points is some(given) { read_points(given) } else { PointsFile {} }
+  file = if asked.points is some(given) { points_file.read(given) } else { PointsFile {} }
 
   // The readable lines are converted even if others aren't, so that one run reports them all.
   rows = staking.stake(road, interval, asked.from, asked.to, file.points) catch no_list {
@@ -134,18 +120,20 @@ fn staking_list(road: Road, interval: Feet, asked: StakeOptions) -> Text {
 }
 
 fn answer(options: Options) -> Text {
-  road = read_road(options.start, options.length, options.equations)
+  road = make_road(options.start, options.length, options.equations)
   match options.command {
     :to_station(distance) => "{road.to_station(distance)}"
-    :to_distance(station, region) => "{road.to_distance(read_label(station, region))}"
+    :to_distance(station, region_or_mark) =>
+      "{road.to_distance(label_from_arguments(station, region_or_mark))}"
     :regions => region_table(road)
     :stake(interval, asked) => staking_list(road, interval, asked)
   }
 }
 
 // `io.report` prints just one line, and a list of candidates has several.
-fn report(exit_code: u8, message: Str) -> u8 {
-  io.print_error("stations: {message}")
+fn report(exit_code: u8, messages: [Text], bad_lines: [BadLine] = []) -> u8 {
+  for message in messages { io.print_error("stations: {message}") }
+  for line in bad_lines { io.print_error("line {line.number}: {line.reason}") }
   exit_code
 }
 
@@ -157,21 +145,20 @@ fn is_bad_input(problem: Problem) -> Bool {
 }
 
 fn report_staking(problems: [Problem], file: PointsFile) -> u8 {
-  var bad_lines = copy file.unreadable
+  var messages = List<Text>(), bad_lines = copy file.unreadable
   for problem in problems {
     match problem {
-      :interval_not_above_zero | :too_many_rows => io.print_error("stations: {problem}")
-      :refused_from(refusal) => io.print_error("stations: --from: {refusal}")
-      :refused_to(refusal) => io.print_error("stations: --to: {refusal}")
+      :interval_not_above_zero | :too_many_rows => messages.push("{problem}")
+      :refused_from(refusal) => messages.push("--from: {refusal}")
+      :refused_to(refusal) => messages.push("--to: {refusal}")
       :refused_point(index, refusal) =>
         bad_lines.push(BadLine { number: file.line_numbers[index], reason: "{refusal}" })
     }
   }
 
   bad_lines.sort_by(line => line.number)
-  for line in bad_lines { io.print_error("line {line.number}: {line.reason}") }
-
-  if file.unreadable.size > 0 or problems.any(is_bad_input) { exit_bad_input } else { exit_refused }
+  has_bad_input = file.unreadable.size > 0 or problems.any(is_bad_input)
+  report(if has_bad_input { exit_bad_input } else { exit_refused }, messages, bad_lines)
 }
 
 fn main() -> u8 {
@@ -179,13 +166,11 @@ fn main() -> u8 {
   options = cli.read<Options>("stations", reject_repeats: true) catch e { return cli.report(e) }
   text = answer(options) catch e {
     return match e {
-      roads.Refusal(refusal) => report(exit_refused, "{refusal}")
-      roads.OffRoad(off_road) => report(exit_refused, "{off_road}")
-      roads.BadRoad(bad_road) => report(exit_bad_input, "{bad_road}")
-      GivenTwice(twice) => report(exit_bad_input, "equation {twice.equation} is given twice")
-      BadLabel(bad) => report(exit_bad_input, points_file.not_a_station(bad.written))
-      io.Error(unread) => report(exit_bad_input, "{unread}")
-      NoPoints(empty) => report(exit_bad_input, "{empty.file_name} has no points")
+      roads.Refusal(refusal) => report(exit_refused, ["{refusal}"])
+      roads.OffRoad(off_road) => report(exit_refused, ["{off_road}"])
+      roads.BadRoad(bad_road) => report(exit_bad_input, ["{bad_road}"])
+      BadInput(bad) => report(exit_bad_input, [bad.message])
+      io.Error(unread) => report(exit_bad_input, ["{unread}"])
       BadStaking(bad) => report_staking(bad.problems, bad.file)
     }
   }

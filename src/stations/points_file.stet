@@ -1,7 +1,9 @@
 // Reads named points from CSV as a spreadsheet saves it: a station and a name on each line.
+import cli
 import csv
+import io
 import staking { Name, NamedPoint }
-import stations { Label }
+import ./input { BadInput }
 
 pub data BadLine { number: Int, reason: Text }
 
@@ -12,15 +14,23 @@ pub data PointsFile {
   unreadable: List<BadLine> = [],
 }
 
-type Unreadable { reason: Text }
-
 const byte_order_mark = "\u{feff}"
 
 // What `utf8_lossy` puts in place of bytes that aren't UTF-8.
 const replacement_char = "\u{fffd}"
 
+// A file with nothing in it may have been emptied by mistake, as `--points p.csv > p.csv` does.
+pub fn read(given: cli.File) -> PointsFile {
+  file = parse(io.read(given.path()))
+  if file.points.is_empty() and file.unreadable.is_empty() {
+    fail BadInput { message: "{given} has no points" }
+  }
+
+  file
+}
+
 // Carries on past a bad line, so that all of them can be reported.
-pub fn read(bytes: [u8]) -> PointsFile {
+fn parse(bytes: [u8]) -> PointsFile {
   is_utf8 = bytes.utf8() is not none
   text = bytes.utf8_lossy().replace("\r\n", "\n").replace("\r", "\n")
 
@@ -31,7 +41,7 @@ pub fn read(bytes: [u8]) -> PointsFile {
     if line.is_blank() { continue }
 
     found = read_line(line, is_utf8) catch e {
-      file.unreadable.push(BadLine { number, reason: e.reason })
+      file.unreadable.push(BadLine { number, reason: e.message })
       continue
     }
 
@@ -43,35 +53,30 @@ pub fn read(bytes: [u8]) -> PointsFile {
 }
 
 // Returns none for a row of empty cells.
-fn read_line(line: Str, is_file_utf8: Bool) -> NamedPoint? fails Unreadable {
+fn read_line(line: Str, is_file_utf8: Bool) -> NamedPoint? fails BadInput {
   // The line feed keeps csv from dropping a byte order mark that isn't at the file's start.
   text = csv.repair("\n{line}", ',', csv.Leniency { trim_around_quotes: true })
   var reader = csv.reader(text, ',')
-  has_row = reader.next() catch broken { fail Unreadable { reason: "{broken.kind.message()}" } }
+  has_row = reader.next() catch broken { fail BadInput { message: "{broken.kind.message()}" } }
   if not has_row or reader.row.all(cell => cell.is_blank()) { return none }
   read_point(reader.row, is_file_utf8)
 }
 
-fn read_point(cells: [Text], is_file_utf8: Bool) -> NamedPoint fails Unreadable {
+fn read_point(cells: [Text], is_file_utf8: Bool) -> NamedPoint fails BadInput {
   if not is_file_utf8 and cells.any(cell => cell.contains(replacement_char)) {
-    fail Unreadable { reason: "it isn't UTF-8 text" }
+    fail BadInput { message: "it isn't UTF-8 text" }
   }
 
-  written = cells[0].trim()
-  label = Label.read(written) else fail Unreadable { reason: not_a_station(written) }
+  label = input.read_label(cells[0].trim())
   name = Name.of((cells.get(1) else "").trim())
-    else fail Unreadable { reason: "{label} has no name" }
+    else fail BadInput { message: "{label} has no name" }
 
   // A spreadsheet pads a row with empty cells, but to drop any other could lose part of the name.
   if not cells[2..].all(cell => cell.is_blank()) {
-    fail Unreadable {
-      reason: "it has more than a station and a name, so quote a name that has a comma",
+    fail BadInput {
+      message: "it has more than a station and a name, so quote a name that has a comma",
     }
   }
 
   NamedPoint { label, name }
-}
-
-pub fn not_a_station(written: Str) -> Text {
-  "\"{written}\" isn't a station, such as 12+50, 12+50.25 or 12+50 R2"
 }

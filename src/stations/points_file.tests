@@ -103,7 +103,7 @@ test "tabs around a cell are dropped like spaces, but a no-break space isn't" wi
 test "each line that isn't blank is one point or one bad line, whatever is around it" (
   lines: List<(List<Piece>, Ending)>,
 ) {
-  var text = "10+00,Start\n", expected = read(text), number = 1
+  var text = "10+00,Start\n", expected = parse(text), number = 1
   for (pieces, ending) in lines {
     line = pieces.map(piece => "{piece.text}").join("")
     completes_cr_lf = text.ends_with("\r") and line == "" and ending is :lf
@@ -111,7 +111,7 @@ test "each line that isn't blank is one point or one bad line, whatever is aroun
     text += line + ending.text
     if has_only_empty_cells(line) { continue }
 
-    alone = read(line)
+    alone = parse(line)
     expect alone.points.size + alone.unreadable.size == 1
     for bad in alone.unreadable { expected.unreadable.push(BadLine { ..bad, number }) }
     for point in alone.points {
@@ -120,7 +120,7 @@ test "each line that isn't blank is one point or one bad line, whatever is aroun
     }
   }
 
-  expect read(text) == expected
+  expect parse(text) == expected
 }
 
 test "one file may end its lines in LF, CR and CR LF" with scenarios {
