@@ -108,7 +108,7 @@ fn staking_csv(rows: [Row]) -> Text {
 type BadStaking { problems: List<Problem>, file: PointsFile }
 
 fn staking_list(road: Road, interval: Feet, asked: StakeOptions) -> Text {
-  file = if asked.points is some(given) { points_file.read(given) } else { PointsFile {} }
+  file = if asked.points is some(given) { points_file.read(given) } else { PointsFile.empty() }
 
   // The readable lines are converted even if others aren't, so that one run reports them all.
   rows = staking.stake(road, interval, asked.from, asked.to, file.points) catch no_list {
@@ -152,7 +152,7 @@ fn report_staking(problems: [Problem], file: PointsFile) -> u8 {
       :refused_from(refusal) => messages.push("--from: {refusal}")
       :refused_to(refusal) => messages.push("--to: {refusal}")
       :refused_point(index, refusal) =>
-        bad_lines.push(BadLine { number: file.line_numbers[index], reason: "{refusal}" })
+        bad_lines.push(BadLine { number: file.line_of_point(index), reason: "{refusal}" })
     }
   }
 

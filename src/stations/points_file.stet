@@ -7,12 +7,24 @@ import ./input { BadInput }
 
 pub data BadLine { number: Int, reason: Text }
 
-// `points[i]` is on line `line_numbers[i]`.
-pub data PointsFile {
-  points: List<NamedPoint> = [],
+// `stake` takes a list of bare points. To copy them out of a list of numbered ones made a long file
+// up to 30% slower, so their numbers are kept beside them, behind `add_point` and `line_of_point`.
+pub type PointsFile {
+  pub readonly points: List<NamedPoint> = [],
   line_numbers: List<Int> = [],
-  unreadable: List<BadLine> = [],
+  pub readonly unreadable: List<BadLine> = [],
 }
+  claim @line_numbers.size == @points.size
+
+pub fn PointsFile.empty() -> PointsFile { PointsFile {} }
+
+fn PointsFile.add_point(edit self, take point: NamedPoint, line_number: Int) {
+  @points.push(point)
+  @line_numbers.push(line_number)
+}
+
+// Returns the number of the line that `points[index]` is on.
+pub fn PointsFile.line_of_point(self, index: Int) -> Int { @line_numbers[index] }
 
 const byte_order_mark = "\u{feff}"
 
@@ -38,35 +50,35 @@ fn parse(bytes: [u8]) -> PointsFile {
   var file = PointsFile {}, number = 0
   for line in text.trim_prefix(byte_order_mark).split('\n') {
     number += 1
-    if line.is_blank() { continue }
 
-    found = read_line(line, is_utf8) catch e {
+    // Bad bytes are U+FFFD by now. A UTF-8 file may really hold that character, but in any other
+    // file it can't be told from them, so a line that really holds it is reported too.
+    has_bad_bytes = not is_utf8 and line.contains(replacement_char)
+    found = read_line(line, has_bad_bytes) catch e {
       file.unreadable.push(BadLine { number, reason: e.message })
       continue
     }
 
-    file.points.push(found else continue)
-    file.line_numbers.push(number)
+    file.add_point(found else continue, number)
   }
 
   file
 }
 
-// Returns none for a row of empty cells.
-fn read_line(line: Str, is_file_utf8: Bool) -> NamedPoint? fails BadInput {
+// Returns none for a blank line, which is one with no text in any cell.
+fn read_line(line: Str, has_bad_bytes: Bool) -> NamedPoint? fails BadInput {
+  if line.is_blank() { return none }  // This only saves the time of splitting it into cells.
+
   // The line feed keeps csv from dropping a byte order mark that isn't at the file's start.
   text = csv.repair("\n{line}", ',', csv.Leniency { trim_around_quotes: true })
   var reader = csv.reader(text, ',')
   has_row = reader.next() catch broken { fail BadInput { message: "{broken.kind.message()}" } }
   if not has_row or reader.row.all(cell => cell.is_blank()) { return none }
-  read_point(reader.row, is_file_utf8)
+  if has_bad_bytes { fail BadInput { message: "it isn't UTF-8 text" } }
+  read_point(reader.row)
 }
 
-fn read_point(cells: [Text], is_file_utf8: Bool) -> NamedPoint fails BadInput {
-  if not is_file_utf8 and cells.any(cell => cell.contains(replacement_char)) {
-    fail BadInput { message: "it isn't UTF-8 text" }
-  }
-
+fn read_point(cells: [Text]) -> NamedPoint fails BadInput {
   label = input.read_label(cells[0].trim())
   name = Name.of((cells.get(1) else "").trim())
     else fail BadInput { message: "{label} has no name" }
