@@ -1,5 +1,5 @@
 import ./roads { Equation }
-import ./stations { Station }
+import ./tests/samples { gap, label, station }
 import ./walk { Legs, NearZero, Stake, label_of, station_of }
 
 // The model picks its rows from a walk that has a stake at every hundredth of a foot. `from` and
@@ -99,16 +99,12 @@ test "a printed refusal has each reason after the name of what it's about" (
   expect printed == reports.join("\n")
 }
 
-fn station(feet: Feet) -> Station { Station { feet } }
-
-fn bare(feet: Feet) -> Label { Label { station: station(feet) } }
-
-fn gap() -> Equation { Equation { back: station(2000), ahead: station(2500) } }
-
 test "each problem with a request is given" {
   road = Road(station(1000), 4000, [gap()])
-  points = [2300, 1250, 5600].map(feet => NamedPoint { label: bare(Feet(feet)), name: "Sign" })
-  expect stake(road, each(Feet(0), Feet(-50)), bare(2200), bare(900), points) fails NoList(no_list)
+  points = [2300, 1250, 5600].map(feet => NamedPoint { label: label(Feet(feet)), name: "Sign" })
+  expect stake(road, each(Feet(0), Feet(-50)), label(2200), label(900), points) fails NoList(
+    no_list
+  )
     and no_list.problems == [
       :interval_not_above_zero,
       :refused_from(:in_gap(station(2200), gap())),
@@ -120,8 +116,8 @@ test "each problem with a request is given" {
 
 test "a refused point stops the list, even if it's outside the stretch" {
   road = Road(station(1000), 4000, [gap()])
-  points = [NamedPoint { label: bare(2300), name: "Inlet" }]
-  expect stake(road, 50, bare(1000), bare(1100), points) fails NoList(no_list)
+  points = [NamedPoint { label: label(2300), name: "Inlet" }]
+  expect stake(road, 50, label(1000), label(1100), points) fails NoList(no_list)
     and no_list.problems == [:refused_point(0, :in_gap(station(2300), gap()))]
 }
 
@@ -147,7 +143,7 @@ test "a list may have a million rows, and an equation's rows count toward that" 
 }
 
 test "a list that's too long is reported ahead of a refused point" {
-  points = [NamedPoint { label: bare(-100), name: "Sign" }]
+  points = [NamedPoint { label: label(-100), name: "Sign" }]
   message = """
     the list would have over 1,000,000 rows
     point 1: -1+00.00 is before the road's start at 0+00.00

@@ -2,17 +2,8 @@
 // file sees only what another project would, and stops compiling if any of it is out of reach.
 import roads { BadRoad, Candidate, Equation, OffRoad, Refusal, Region, Road }
 import staking { NamedPoint, NoList, Problem, Row }
-import stations { Feet, Label, Mark, RegionNumber, Station }
-
-fn station(feet: Feet) -> Station { Station { feet } }
-
-fn gap() -> Equation { Equation { back: station(2000), ahead: station(2500) } }
-fn overlap() -> Equation { Equation { back: station(4000), ahead: station(3800) } }
-fn sample_road() -> Road { Road(station(1000), 4000, [gap(), overlap()]) }
-
-fn label(feet: Feet, region: RegionNumber? = none) -> Label {
-  Label { station: station(feet), region }
-}
+import stations { Label, Mark, Station }
+import ./samples { gap, label, overlap, sample_road, station }
 
 // Returns the whole refusal, so that a test can compare each of its details.
 fn refusal_of(asked: Label) -> Refusal? {
