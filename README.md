@@ -1,9 +1,115 @@
 # Station equation mapper
 
-A Stet library, with a small command, that converts between true distance along a road and its
-surveyed stations, across equations that skip or repeat numbers. It never guesses: a station that
-names several points needs its region, or the `BK` or `AH` that the plans give it, and one that
-names none is refused. It also makes the staking list for a stretch of road.
+This is a Stet library, with a small command, for people who survey roads. It converts between a
+road's stations and true distances along it, and lists the stakes that a crew has to set.
+
+Surveyors label the points along a road with **stations**, where `12+50` means 1,250 feet. When a
+redesign makes part of the road shorter or longer, they don't renumber all the rest of the plans.
+They add an **equation**, such as `20+00=25+00`, which says that the point reached as 20+00 is left as
+25+00. A jump forward leaves a **gap** of unused stations, and a jump backward makes an **overlap** of
+repeated ones. So a station may name no point, or several. This program refuses such a station and
+says why, since a guess could send a crew to the wrong place.
+
+## From a road to its staking list
+Run these commands in this folder. They build the program, and describe a road that starts at 10+00,
+is 4,000 feet long, and has a gap and then an overlap. The stretches between its equations are the
+**regions** R1, R2 and R3.
+
+```console
+$ stet build src/stations/main.stet -o tmp/stations
+$ stations() { tmp/stations --start 10+00 --length 4000 -e 20+00=25+00 -e 40+00=38+00 "$@"; }
+$ stations regions
+region  first station  last station  from ft    to ft
+R1           10+00.00      20+00.00     0.00  1000.00
+R2           25+00.00      40+00.00  1000.00  2500.00
+R3           38+00.00      53+00.00  2500.00  4000.00
+```
+
+Now name the odd points that need a stake, and ask for a stake every 100 feet across the overlap.
+R2 and R3 both have these stations, so each is written with its region.
+
+```console
+$ printf '%s\n' '38+25 R3,"Culvert, 24"""' '39+10 R2,PC' '39+10 R2,Inlet' > tmp/points.csv
+$ stations stake 100 --from "39+00 R2" --to "39+00 R3" --points tmp/points.csv
+station,distance,step,run,equation,name
+39+00.00 R2,2400.00,0.00,0.00,,
+39+10.00 R2,2410.00,10.00,10.00,,PC; Inlet
+40+00.00 R2,2500.00,90.00,100.00,BK,
+38+00.00 R3,2500.00,0.00,100.00,AH,
+38+25.00 R3,2525.00,25.00,125.00,,"Culvert, 24"""
+39+00.00 R3,2600.00,75.00,200.00,,
+```
+
+In that list, `distance` is measured from the road's start, `step` from the row before, and `run` from
+the first row. The `equation` column has `BK` for an equation's back station, which is the one that's
+reached, and `AH` for its ahead station, which carries on. It has `AH BK` for one that's both.
+
+## The command
+Every command takes the road as `--start`, `--length` and an `-e` for each equation. Give the
+equations in the order that they're met along the road.
+
+### Conversions
+`to-station` prints the station at a distance, and `to-distance` prints the distance to a station.
+These examples use the road above.
+
+```console
+$ stations to-station 1000
+25+00.00 R2
+$ stations to-distance 12+50
+250.00
+$ stations to-distance 39+00
+stations: 39+00.00 names 2 points, so it needs a region:
+  39+00.00 R2 at 2400.00 ft
+  39+00.00 R3 at 2600.00 ft
+$ stations to-distance 39+00 R3
+2600.00
+$ stations to-distance 39+00 BK
+2400.00
+$ stations to-distance 12+50 BK
+stations: no equation spans 12+50.00, so it can't be marked BK
+$ stations to-distance 22+00
+stations: 22+00.00 is in the gap left by equation 20+00.00=25+00.00
+```
+
+### A staking list
+`stake INTERVAL [--from STATION] [--to STATION] [--points FILE]` prints the stakes of a stretch as
+CSV. There's a row for each end, each station that's a multiple of INTERVAL feet, both stations of
+each equation, and each named point. The ends default to the road's start and its end. If `--from`
+is further along than `--to`, the rows come in reverse, for a crew that's walking back.
+
+Cells are quoted where CSV needs it, and nothing else is done to them. So have a spreadsheet import
+the `station` and `name` columns as text, or it may take a negative station, or a name that begins
+with `=`, for a formula.
+
+A failure prints no list. It reports a refused end as `--from: ` or `--to: ` and the reason, and each
+bad line of FILE as `line N: ` and the reason.
+
+### The points file
+FILE is CSV, and has to be UTF-8. It has no heading, and each line holds one point's station and then
+its name. The points may come in any order. Each LF, CR LF or lone CR ends a line, even inside
+quotes. So a name can't have a line break, and a quote that isn't closed on its own line makes that
+line unreadable.
+
+Each station has to convert against the whole road, and those outside the stretch are then left out,
+even if that's all of them. But a file with no lines, or only blank ones, is reported alone as having
+no points.
+
+### Exit codes
+| Code | Meaning |
+|-|-|
+| 0 | The answer was printed. |
+| 1 | A station or a distance was refused, because it doesn't name just one point on the road. |
+| 2 | The input is bad in one of the ways below, even if a station was refused as well. |
+| 101 | The output couldn't be written, as on a full disk. |
+
+The input is bad if:
+- An argument, the points file or one of its lines can't be read, or the file has no points.
+- A required argument is missing, or an option other than `-e` is repeated.
+- The road can't exist.
+- Two equations have the same back and ahead stations, wherever they stand and however they're
+  written. The command names the first repeat as given twice, in place of any other fault of the
+  road. The library accepts such a road, since one can exist.
+- INTERVAL isn't above zero, or the list would be too long.
 
 ## Notation
 - A **distance** is in feet from the road's start. All numbers are exact to 0.01 ft, and a finer one
@@ -41,81 +147,8 @@ unreadable. An equation always prints back side first, without marks.
 - **An equation that's left out, out of order, or reversed without marks may go unnoticed,** since
   the rest can still make a road. So check what `regions` prints against the plans.
 - A staking list has at most 1,000,000 rows.
-
-## The command
-Build it with `stet build src/stations/main.stet -o tmp/stations`. This road has a gap, and then an
-overlap:
-
-```console
-$ stations() { tmp/stations --start 10+00 --length 4000 -e 20+00=25+00 -e 40+00=38+00 "$@"; }
-$ stations regions
-region  first station  last station  from ft    to ft
-R1           10+00.00      20+00.00     0.00  1000.00
-R2           25+00.00      40+00.00  1000.00  2500.00
-R3           38+00.00      53+00.00  2500.00  4000.00
-$ stations to-station 1000
-25+00.00 R2
-$ stations to-distance 12+50
-250.00
-$ stations to-distance 39+00
-stations: 39+00.00 names 2 points, so it needs a region:
-  39+00.00 R2 at 2400.00 ft
-  39+00.00 R3 at 2600.00 ft
-$ stations to-distance 39+00 R3
-2600.00
-$ stations to-distance 39+00 BK
-2400.00
-$ stations to-distance 12+50 BK
-stations: no equation spans 12+50.00, so it can't be marked BK
-$ stations to-distance 22+00
-stations: 22+00.00 is in the gap left by equation 20+00.00=25+00.00
-```
-
-It exits with 1 if it refuses a conversion, and with 2 if it can't read an argument or the road
-can't exist.
-
-It also exits with 2 if two equations have the same back and ahead stations, wherever they stand and
-however they're written. It names the first repeat as given twice, in place of any other fault of
-the road. The library accepts such a road, since one can exist.
-
-### A staking list
-`stake INTERVAL [--from STATION] [--to STATION] [--points FILE]` prints the stakes of a stretch as
-CSV. There's a row for each end, each station that's a multiple of INTERVAL feet, both stations of
-each equation, and each named point. The ends default to the road's start and its end. If `--from`
-is further along than `--to`, the rows come in reverse, for a crew that's walking back.
-
-```console
-$ cat points.csv
-38+25 R3,"Culvert, 24"""
-39+10 R2,PC
-39+10 R2,Inlet
-$ stations stake 100 --from "39+00 R2" --to "39+00 R3" --points points.csv
-station,distance,step,run,equation,name
-39+00.00 R2,2400.00,0.00,0.00,,
-39+10.00 R2,2410.00,10.00,10.00,,PC; Inlet
-40+00.00 R2,2500.00,90.00,100.00,BK,
-38+00.00 R3,2500.00,0.00,100.00,AH,
-38+25.00 R3,2525.00,25.00,125.00,,"Culvert, 24"""
-39+00.00 R3,2600.00,75.00,200.00,,
-```
-
-`distance` is from the road's start, `step` from the row before, and `run` from the first row.
-`equation` is `BK` for a back station, `AH` for an ahead one, and `AH BK` for one that's both.
-
-Cells are quoted where CSV needs it, and nothing else is done to them. So have a spreadsheet import
-the `station` and `name` columns as text, or it may take a negative station, or a name that begins
-with `=`, for a formula.
-
-FILE has to be UTF-8. It has no heading and one point to a line, in any order. Each LF, CR LF or lone
-CR ends a line, even inside quotes. So a name can't have a line break, and a quote that isn't closed
-on its own line makes that line unreadable. Each station has to convert against the whole road, and
-those outside the stretch are then left out, even if that's all of them. But a file with no lines, or
-only blank ones, is reported alone as having no points.
-
-A failure prints no list. It reports a refused end as `--from: ` or `--to: ` and the reason, and each
-bad line as `line N: ` and the reason. It exits with 2 for anything unreadable, a file with no
-points, a repeated option, an INTERVAL that isn't above zero or a list that's too long, and
-otherwise with 1.
+- If a points file isn't UTF-8, a line that really holds the replacement character U+FFFD is reported
+  as not UTF-8 too, along with the lines that have the bad bytes.
 
 ## The library
 stations.stet has the notation, roads.stet the conversions, and staking.stet the staking list. To use
@@ -155,7 +188,10 @@ A printed `NoList` or `Problem` has `from: `, `to: ` or `point N: ` before the r
 station. N counts the points from 1, though the `index` in a `Problem` counts from 0.
 
 ## What's proved, and what's tested
-Proved about the notation, for every text and value:
+The compiler has checked what's proved for every input. What's only tested has been tried on examples
+and on generated inputs. `stet prove` checks the proofs, and `stet test --scripts` runs the tests.
+
+These rules of the notation are proved for every text and value:
 - A written station is worth its hundreds of feet, plus its feet and decimals, so `12+50` is 1,250
   feet. A minus sign covers all of that.
 - A station is read exactly when it has that form, with two digits of feet, and is neither finer
@@ -166,7 +202,7 @@ Proved about the notation, for every text and value:
   So a marked equation is the same as that equation written back side first without marks.
 - A printed station, label or equation follows those same rules, and reads back as itself.
 
-Proved about the conversions, for every input to the library:
+These rules of the conversions are proved for every input to the library:
 - A road is accepted exactly when its length isn't negative, it reaches each equation in turn, and
   its last station isn't too large. Its stations then begin at the start, advance a foot for each
   foot, and jump just as the equations say.
@@ -185,7 +221,7 @@ Proved about the conversions, for every input to the library:
   the first equation that a road doesn't reach.
 - No call of the library's functions panics.
 
-Proved about the library's staking list, for every road and request:
+These rules of the library's staking list are proved for every road and request:
 - It begins and ends at the points that were asked for. It has every row that "A staking list" above
   calls for, once and in order, and no other. Walking back reverses that order.
 - Each row's station, as printed, converts back to that row's distance.
@@ -197,14 +233,15 @@ Proved about the library's staking list, for every road and request:
   and it has at most 1,000,000 rows. Otherwise each problem that's given is true, and every named
   point that doesn't convert is among them.
 
-Proved about the command: its function that makes a road accepts just the roads that the library
-does, less those with two equal equations.
+Two things are proved about the command. Its function that makes a road accepts just the roads that
+the library does, less those with two equal equations. And it keeps as many line numbers as points
+from a file, though that they're the right numbers is only tested.
 
 The proofs take the road as you give it, so they can't tell that it differs from the plans. They
 cover no more of the command than that. They rely on the claims of Stet's standard library, which
-reads and prints plain numbers of feet. Their lemmas are in lemmas/.
+reads and prints plain numbers of feet.
 
-Only tested:
+The following are only tested:
 - The wording of every message, apart from the list of candidates that `to_distance` gives.
 - That a station prints with two decimals and no extra zeros in front, and a label with a space.
 - Which region a candidate gets when its station is the same on both sides of an equation.
@@ -224,5 +261,7 @@ station. They have to agree on each answer, and on why a station or a road is re
 that the command refuses a repeated equation. The library's staking lists are compared with that
 walk too.
 
-Checked at run time: your program panics if it builds an invalid `Region`, a region number below 1,
-a `Label` with both a region and a mark, or an empty `Name`.
+A few rules are checked at run time. Your program panics if it builds an invalid `Region`, a region
+number below 1, a `Label` with both a region and a mark, or an empty `Name`.
+
+AGENTS.md says where to find the code, the proofs and the tests.
