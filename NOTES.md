@@ -22,9 +22,8 @@ None.
 10. **A marked station gives the same answer as that station with the region that its mark stands
     for.** That's the region just behind (`BK`) or just ahead of (`AH`) the equation that spans it.
     An equation spans its two stations and all those between them.
-11. **Marks change no answer for a station that has none.** Answers are always written with regions.
-12. **Each line of a points file that isn't blank is read as one point, or reported as bad.**
-13. **A marked equation gives the same road as that equation written back side first without marks.**
+11. **Each line of a points file that isn't blank is read as one point, or reported as bad.**
+12. **A marked equation gives the same road as that equation written back side first without marks.**
 
 ## Other rules
 - A station has exactly two digits of feet after its `+`. `12+5`, `1+250` and a bare `1250` are
@@ -34,22 +33,19 @@ None.
 - A station's points are counted over the whole road. So a station that one equation skips
   needs no region if just one other region uses it, and nor does the station of `20+00=20+00`. A
   list of candidates gives that point once, with the region behind it. A staking list has both rows.
-- A wrong region or mark is refused, even if the station alone would name just one point.
-- If equations span a marked station but it names no point, it's refused just as it would be with
-  the region on the marked side of the first of them along the road.
+- A wrong region or mark is refused, even if the station alone would name just one point. If
+  equations span a marked station but it names no point, it's refused just as it would be with the
+  region on the marked side of the first of them along the road.
 - After a jump backward, a refused station may be in several gaps, or beyond an end as well. The
   refusal names the first such gap along the road, or else the start, or else the end.
-- The command refuses a second `--start` or `--length`, even one with the same value.
 - The repeated equation that the command names is the first that matches an earlier one. So of four
   equations A, B, B and A, it names B.
-- `stake` reports all that it can in one run: the interval, `--from`, `--to`, a list that's too
-  long, and then the bad lines of the points file. It exits with 2 if any of them calls for that, so
-  a list that's too long even without its refused points exits with 2. An argument, a file or a road
-  that can't be read is reported alone. The road comes first, so its fault hides an empty file.
-- `line N` counts every line of the points file, blank ones too. So CR CR LF ends two lines.
-- A points file is UTF-8, and a line that isn't is unreadable. Tabs at the ends of a cell are dropped
-  like spaces, and so are spaces around its quotes. A quote inside a cell that isn't quoted is broken
-  quoting, which makes just its own line unreadable.
-- A row of empty cells in a points file is a blank line, and empty cells after the name are ignored.
-  A third cell with text makes its line unreadable.
+- `stake` reports all that it can in one run: the interval, `--from`, `--to`, a list that's too long
+  even without its refused points, and then the bad lines of the points file. An argument, a file or
+  a road that can't be read is reported alone. The road comes first, so its fault hides an empty file.
+- A line of a points file may be padded. Spaces and tabs are dropped from the ends of a cell and from
+  around its quotes, though a no-break space isn't. Empty cells after the name are ignored, and a row
+  of empty cells is a blank line. A third cell with text, a quote inside a cell that isn't quoted, or
+  bytes that aren't UTF-8 make their own line unreadable. `line N` counts blank lines too, so CR CR LF
+  ends two lines.
 - A name that's given twice for one point is listed twice.
