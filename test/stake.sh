@@ -2,9 +2,7 @@
 # Runs the built program, $PROGRAM, on the longest staking lists and the longest roads.
 set -eu
 
-scratch=$(mktemp -d)
-trap 'rm -rf "$scratch"' EXIT
-cd "$scratch"
+. "$(dirname "$0")/helpers.sh"
 
 heading=station,distance,step,run,equation,name
 
@@ -43,15 +41,10 @@ $heading
 900000000000+00.00 R1,90000000000000.00,40.00,40.00,,
 END
 
-# 100,000 points come in reverse order, on a road with 20,000 equations. Each region is 1,000 ft long
-# and has five of them. Its stations are 0.01 ft above those of the one before, so all but the first
-# have 10+00 between their ends.
-equations=$(seq 20000 | awk '
-  function station(n) { return sprintf("%d+%02d.%02d", n / 10000, n / 100 % 100, n % 100) }
-  { print "-e" station(100000 + $1 - 1) "=" station($1) }
-')
+# 100,000 points come in reverse order, on a road with 20,000 equations. Each region has five of
+# them, and all but the first have 10+00 between their ends.
 seq 100000 -1 1 | awk '{ printf "5+%d0 R%d,P%d\n", ($1 - 1) % 5 + 1, ($1 + 4) / 5, $1 }' > points.csv
-"$PROGRAM" --start 0+00 --length 20001000 $equations stake 1000 --points points.csv > out
+on_many_equations stake 1000 --points points.csv > out
 [ "$(wc -l < out)" = $((1 + 2 * 20001 + 20000 + 100000)) ]
 [ "$(tail -n 1 out)" = "12+00.00 R20001,20001000.00,200.00,20001000.00,," ]
 seq 100000 | sed 's/^/P/' > names

@@ -2,29 +2,20 @@
 # Runs the built program, $PROGRAM, on a road with 20,000 equations.
 set -eu
 
-scratch=$(mktemp -d)
-trap 'rm -rf "$scratch"' EXIT
-cd "$scratch"
+. "$(dirname "$0")/helpers.sh"
 
 expect_equal() {
   [ "$1" = "$2" ] || { echo "expected '$2', but got '$1'"; exit 1; }
 }
 
-# Every region is 1,000 ft long, and its stations are 0.01 ft above those of the one before. So no
-# equation is repeated, and 5+00 names 20,001 points.
-equations=$(seq 20000 | awk '
-  function station(n) { return sprintf("%d+%02d.%02d", n / 10000, n / 100 % 100, n % 100) }
-  { print "-e" station(100000 + $1 - 1) "=" station($1) }
-')
-stations() { "$PROGRAM" --start 0+00 --length 20001000 $equations "$@"; }
-
 # What one command prints, the other reads: at both ends, and at and around an equation.
 for distance in 0.00 999.99 1000.00 1000.01 19999999.99 20000000.00 20001000.00; do
-  expect_equal "$(stations to-distance $(stations to-station $distance))" $distance
+  expect_equal "$(on_many_equations to-distance $(on_many_equations to-station $distance))" $distance
 done
 
+# Every region has 5+00, so it names 20,001 points.
 code=0
-stations to-distance 5+00 > out 2> err || code=$?
+on_many_equations to-distance 5+00 > out 2> err || code=$?
 expect_equal $code 1
 expect_equal "$(cat out)" ""
 expect_equal "$(grep -c '^  5+00.00 R' err)" 20001
@@ -38,18 +29,18 @@ tail -n +2 err | cmp - listed
 for side in 'BK $d' 'AH 1d'; do
   set -- $side
   code=0
-  stations to-distance 5+00 $1 > out 2> err || code=$?
+  on_many_equations to-distance 5+00 $1 > out 2> err || code=$?
   expect_equal $code 1
   expect_equal "$(cat out)" ""
   sed $2 listed > marked
   tail -n +2 err | cmp - marked
 done
 
-expect_equal "$(stations regions | grep -c '^R')" 20001
+expect_equal "$(on_many_equations regions | grep -c '^R')" 20001
 
 # A repeat is found however far it is from the equation that it repeats.
 code=0
-stations -e 10+00=0+00.01 regions > out 2> err || code=$?
+on_many_equations -e 10+00=0+00.01 regions > out 2> err || code=$?
 expect_equal $code 2
 expect_equal "$(cat out)" ""
 expect_equal "$(cat err)" "stations: equation 10+00.00=0+00.01 is given twice"
