@@ -13,7 +13,7 @@ says why, since a guess could send a crew to the wrong place.
 ## From a road to its staking list
 Run these commands in this folder. They build the program, and describe a road that starts at 10+00,
 is 4,000 feet long, and has a gap and then an overlap. The stretches between its equations are the
-**regions** R1, R2 and R3.
+**regions** R1, R2 and R3. The build also prints a few lines of its own, which aren't shown here.
 
 ```console
 $ stet build src/stations/main.stet -o tmp/stations
